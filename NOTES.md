@@ -1,0 +1,22 @@
+# Notes
+
+## Open questions
+- **Should the notebook show the answer?** The spec doesn't say. It leaves out the fold's settings
+  and both axes, so that it can be handed to students as it is. The stereonet is the answer key.
+- **Are angles other than strikes whole degrees too?** Here they are: dips, and the trend and plunge
+  of both axes. The girdle's strike has to be whole, and the recovered axis has to be perpendicular
+  to the girdle, so the two are rounded together, by 0.71° at most.
+- **What if the poles fix no girdle,** as when every station reads the same? Such an exercise has no
+  answer to recover, so the command says so and writes nothing.
+
+## Rules that must always hold
+1. Every strike is a whole number from 0 to 359, and every dip is from 0 to 90.
+2. The bed dips to the right of its strike. A dip direction that's turned into a strike and back is
+   the one that I started with.
+3. Every pole plots on or inside the primitive circle, where a lower-hemisphere equal-area net
+   puts it.
+4. The recovered axis is perpendicular to the girdle, and the girdle is the best fit to the readings
+   that my students have.
+5. The known answer is right: the readings are those of the surface, and a smooth fold gives back
+   the axis that I asked for.
+6. The same settings and seed give me the same exercise again.
