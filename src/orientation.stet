@@ -1,0 +1,93 @@
+// Lines and planes as a geologist records them, in whole degrees, and as vectors.
+//
+// In every vector, x is east, y is north and z is up.
+import vectors { Vec3, vec3 }
+import extra/space
+
+pub type Vector = Vec3<F64>
+
+// Degrees clockwise from north.
+pub type Azimuth = Int where 0 <= it <= 359, "must be from 0 to 359"
+
+// Degrees below the horizontal.
+pub type Inclination = Int where 0 <= it <= 90, "must be from 0 to 90"
+
+// A line, such as a fold axis or a pole, described by its downward end.
+pub data Line { trend: Azimuth, plunge: Inclination }
+
+// A plane, which dips to the right of someone who faces along its strike.
+pub data Plane { strike: Azimuth, dip: Inclination }
+
+pub fn strike_of(dip_direction: Azimuth) -> Azimuth {
+  claim never panics
+
+  // The dip is a quarter turn clockwise from the strike.
+  claim dip_direction - result == 90 or dip_direction - result == -270
+
+  (dip_direction - 90).floor_mod(360)
+}
+
+pub fn dip_direction_of(strike: Azimuth) -> Azimuth {
+  claim never panics
+  claim result - strike == 90 or result - strike == -270
+
+  (strike + 90) % 360
+}
+
+pub proof fn conversions_undo_each_other(azimuth: Azimuth) {
+  claim dip_direction_of(strike_of(azimuth)) == azimuth
+  claim strike_of(dip_direction_of(azimuth)) == azimuth
+}
+
+pub fn opposite(azimuth: Azimuth) -> Azimuth { (azimuth + 180) % 360 }
+
+// A line is perpendicular to a plane if it plunges straight away from the dip, and the two angles
+// add up to a right angle. A level plane has no dip direction to compare.
+pub spec fn is_perpendicular(line: Line, plane: Plane) -> Bool {
+  line.plunge + plane.dip == 90
+    and (plane.dip == 0 or plane.strike - line.trend == 90 or plane.strike - line.trend == -270)
+}
+
+pub fn Plane.pole(self) -> Line {
+  claim never panics
+  claim is_perpendicular(result, self)
+
+  Line { trend: opposite(dip_direction_of(@strike)), plunge: 90 - @dip }
+}
+
+// Returns the plane that has this line as its pole. A level plane gets a strike of 0.
+pub fn Line.perpendicular_plane(self) -> Plane {
+  claim never panics
+  claim is_perpendicular(self, result)
+
+  if @plunge == 90 { return Plane { strike: 0, dip: 0 } }
+  Plane { strike: strike_of(opposite(@trend)), dip: 90 - @plunge }
+}
+
+// Returns the unit vector that points down the line.
+pub fn Line.vector(self) -> Vector {
+  bearing = space.direction_from_degrees(F64(@trend))
+  descent = space.direction_from_degrees(F64(@plunge))
+  vec3(bearing.y * descent.x, bearing.x * descent.x, -descent.y)
+}
+
+// Rounds a direction to whole degrees. It may point up or down, and have any length but 0. A
+// vertical line gets a trend of 0.
+pub fn Line.nearest(direction: Vector) -> Line {
+  require direction.is_finite(), direction.max_abs_component() > 0.0
+
+  down = if direction.z > 0.0 { direction * -1.0 } else { direction }
+  plunge = whole_degrees((-down.z).atan2(down.xy().length()))
+  if plunge == 90 { return Line { trend: 0, plunge } }
+  Line { trend: whole_degrees(down.x.atan2(down.y)).floor_mod(360), plunge }
+}
+
+fn whole_degrees(radians: F64) -> Int {
+  radians.to_degrees().round().to_int() else panic("the angle of a finite vector is finite")
+}
+
+// Returns the angle between two lines, from 0 to 90 degrees.
+pub fn Line.degrees_from(self, other: Line) -> F64 {
+  angle = space.angle_between(@vector(), other.vector()).to_degrees()
+  min(angle, 180.0 - angle)
+}

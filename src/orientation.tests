@@ -1,0 +1,51 @@
+fn measure(normal: Vector) -> Plane { Line.nearest(normal).perpendicular_plane() }
+
+test "a bed that slopes down to the east strikes north, and so on around the compass" {
+  expect measure(vec3(1.0, 0.0, 1.0)) == Plane { strike: 0, dip: 45 }
+  expect measure(vec3(0.0, -1.0, 1.0)) == Plane { strike: 90, dip: 45 }
+  expect measure(vec3(-1.0, 0.0, 1.0)) == Plane { strike: 180, dip: 45 }
+  expect measure(vec3(0.0, 1.0, 1.0)) == Plane { strike: 270, dip: 45 }
+}
+
+test "an overturned bed reads the same as an upright one" {
+  expect measure(vec3(-1.0, 0.0, -1.0)) == Plane { strike: 0, dip: 45 }
+}
+
+test "a strike just short of north rounds to 0, and never to 360" {
+  expect measure(vec3(1.0, 0.005, 1.0)).strike == 0
+  expect measure(vec3(1.0, 0.01, 1.0)).strike == 359
+}
+
+test "level and vertical beds" {
+  expect measure(vec3(0.0, 0.0, 1.0)) == Plane { strike: 0, dip: 0 }
+  expect measure(vec3(0.001, -0.002, 1.0)) == Plane { strike: 0, dip: 0 }
+  expect measure(vec3(1.0, 0.0, 0.001)) == Plane { strike: 0, dip: 90 }
+  expect measure(vec3(1.0, 0.0, 0.0)) == Plane { strike: 180, dip: 90 }
+}
+
+test "every plane falls to the right of its strike, at right angles to its pole" {
+  for strike in 0..360 {
+    for dip in 0..=90 {
+      plane = Plane { strike, dip }
+      along = vec3(F64(strike).to_radians().sin(), F64(strike).to_radians().cos(), 0.0)
+      right = along.cross(vec3(0.0, 0.0, 1.0))
+      down_dip = right * F64(dip).to_radians().cos() - vec3(0.0, 0.0, F64(dip).to_radians().sin())
+      pole = plane.pole().vector()
+      expect pole.length().is_near(1.0, 1e-12)
+      expect pole.dot(along).is_near(0.0, 1e-12) and pole.dot(down_dip).is_near(0.0, 1e-12)
+      if dip > 0 { expect measure(pole) == plane }
+    }
+  }
+}
+
+test "rounding moves a direction by 0.71 degrees at most" (x: i16, y: i16, z: i16) {
+  direction = vec3(F64(x), F64(y), F64(z)).normalize() else return
+  expect Line.nearest(direction).vector().dot(direction).abs() >= 0.71.to_radians().cos()
+}
+
+test "the angle between lines ignores which end is named" {
+  level = Line { trend: 40, plunge: 0 }
+  expect level.degrees_from(Line { trend: 220, plunge: 1 }).is_near(1.0, 1e-9)
+  expect level.degrees_from(Line { trend: 40, plunge: 30 }).is_near(30.0, 1e-9)
+  expect level.degrees_from(Line { trend: 130, plunge: 12 }).is_near(90.0, 1e-9)
+}
