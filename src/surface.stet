@@ -1,0 +1,89 @@
+// The folded and roughened layer.
+//
+// It's built as an upright cosine wave, with x across the fold and y along its axis, and then
+// rotated into place. In that upright frame, lengths are in wavelengths.
+import math { tau }
+import vectors { vec3 }
+import extra/perlin
+import extra/space
+import ./orientation { Line, Vector }
+
+// Much further apart than this, an amplitude and a wavelength would put the noise beyond what a
+// float can resolve.
+pub type Meters = F64 where 0.001 <= it <= 1_000_000.0, "must be from 0.001 to 1000000 meters"
+
+// The angle in degrees by which the bumps typically tilt the bedding. Its tangent is their
+// root-mean-square slope.
+pub type Roughness = F64 where 0.0 <= it < 90.0, "must be at least 0 and less than 90 degrees"
+
+// The amplitude is half of the height from a trough to a crest.
+pub data Fold { axis: Line, wavelength: Meters, amplitude: Meters, roughness: Roughness }
+
+// A point on the surface, in meters, and a vector at right angles to the bedding there.
+pub data Spot { position: Vector, normal: Vector }
+
+pub type Surface {
+  wavelength: Meters,
+  amplitude: F64,  // in wavelengths
+  bumps: perlin.Noise,
+  bump_height: F64,  // in wavelengths
+  rotation: space.Quat<F64>,
+}
+
+const bump_spacing = 0.25
+const bump_octaves = 3
+
+// The measured root-mean-square slope of that noise, with a height and a spacing of 1.
+const noise_slope = 2.455
+
+// The noise's slope is taken over twice this distance, which is far shorter than its finest bumps.
+const slope_step = 1e-5
+
+pub fn Surface.new(fold: Fold, seed: u64) -> Surface {
+  // The axis starts out level and pointing north. It's tipped down, and then swung clockwise.
+  tip = space.Quat.from_rotation_vector(vec3(-F64(fold.axis.plunge).to_radians(), 0.0, 0.0))
+  swing = space.Quat.from_rotation_vector(vec3(0.0, 0.0, -F64(fold.axis.trend).to_radians()))
+  Surface {
+    wavelength: fold.wavelength,
+    amplitude: fold.amplitude / fold.wavelength,
+    bumps: perlin.Noise { grid_spacing: bump_spacing, seed, octaves: bump_octaves },
+    bump_height: fold.roughness.to_radians().tan() * bump_spacing / noise_slope,
+    rotation: swing.times(tip),
+  }
+}
+
+// Returns the spot that's so many wavelengths across the fold and along it from the middle of a
+// crest.
+pub fn Surface.spot(self, across: F64, along: F64) -> Spot {
+  phase = tau * across
+  smooth = vec3(across, along, @amplitude * phase.cos())
+  slope = -@amplitude * tau * phase.sin()
+  slope_change = -@amplitude * tau * tau * phase.cos()
+  stretch = slope.hypot(1.0)
+  curvature = slope_change / stretch.powi(3)
+  tangent = vec3(1.0, 0.0, slope) / stretch
+  axis = vec3(0.0, 1.0, 0.0)
+  outward = tangent.cross(axis)
+
+  // Bumps stand out at right angles to the layer, so that steep limbs are as rough as the hinges.
+  bump = @bump(smooth)
+  rough = smooth + outward * bump
+
+  // These are the rough surface's tangents, across the fold and along it.
+  rough_across = tangent * (1.0 - curvature * bump) + outward * @bump_slope(smooth, tangent)
+  rough_along = axis + outward * @bump_slope(smooth, axis)
+  Spot {
+    position: @rotation.rotate(rough) * @wavelength,
+    normal: @rotation.rotate(rough_across.cross(rough_along)),
+  }
+}
+
+fn Surface.bump(self, point: Vector) -> F64 {
+  @bump_height * @bumps.sample_3d(point.x, point.y, point.z)
+}
+
+// `direction` has a length of 1.
+fn Surface.bump_slope(self, point: Vector, direction: Vector) -> F64 {
+  step = direction * slope_step
+  (@bump(point + step) - @bump(point - step)) / (2.0 * slope_step)
+}

@@ -1,0 +1,64 @@
+import random
+
+const northward = Line { trend: 0, plunge: 0 }
+
+fn fold_about(axis: Line, amplitude: Meters = 20.0, roughness: Roughness = 0.0) -> Fold {
+  Fold { axis, wavelength: 100.0, amplitude, roughness }
+}
+
+fn is_at(spot: Spot, east: F64, north: F64, up: F64) -> Bool {
+  (spot.position - vec3(east, north, up)).length() < 1e-9
+}
+
+test "a smooth fold has the wavelength and the amplitude that were asked for" {
+  surface = Surface.new(fold_about(northward), 1)
+  expect is_at(surface.spot(0.0, 0.0), 0.0, 0.0, 20.0)
+  expect is_at(surface.spot(0.5, 0.0), 50.0, 0.0, -20.0)
+  expect is_at(surface.spot(1.0, 0.3), 100.0, 30.0, 20.0)
+}
+
+test "a crest runs along the axis, and every smooth pole is at right angles to it" (
+  axis: Line,
+  across: i8,
+) {
+  surface = Surface.new(fold_about(axis), 1)
+  crest = surface.spot(0.0, 1.0).position - surface.spot(0.0, 0.0).position
+  expect (crest - axis.vector() * 100.0).length() < 1e-9
+  expect surface.spot(F64(across) / 128.0, 0.4).normal.dot(axis.vector()).is_near(0.0, 1e-12)
+}
+
+test "the normal is that of a tiny patch of the rough surface" (axis: Line, seed: u64) {
+  fold = fold_about(axis, amplitude: each(1.0, 20.0, 150.0), roughness: each(0.0, 5.0, 30.0))
+  surface = Surface.new(fold, seed)
+  var rng = random.new(seed)
+  (x, y, step) = (rng.float(), rng.float(), 1e-7)
+  across = surface.spot(x + step, y).position - surface.spot(x - step, y).position
+  along = surface.spot(x, y + step).position - surface.spot(x, y - step).position
+  expect space.angle_between(across.cross(along), surface.spot(x, y).normal).to_degrees() < 0.01
+}
+
+// Returns the angle whose tangent is the root mean square of the tangents of the bumps' tilts.
+fn typical_tilt(amplitude: Meters, roughness: Roughness) -> F64 {
+  var rng = random.new(1), total = 0.0
+  for seed in 0..20_000 {
+    (x, y) = (rng.float(), rng.float())
+    smooth = Surface.new(fold_about(northward, amplitude), u64(seed)).spot(x, y)
+    rough = Surface.new(fold_about(northward, amplitude, roughness), u64(seed)).spot(x, y)
+    total += space.angle_between(smooth.normal, rough.normal).tan().powi(2)
+  }
+
+  (total / 20_000.0).sqrt().atan().to_degrees()
+}
+
+test "roughness is the typical tilt of the bedding, on gentle folds and tight ones" {
+  expect typical_tilt(0.001, 5.0).is_near(5.0, 0.1)
+  expect typical_tilt(0.001, 30.0).is_near(30.0, 0.6)
+  expect typical_tilt(20.0, 5.0).is_near(5.0, 0.1)
+  expect typical_tilt(200.0, 5.0).is_near(5.0, 0.1)
+}
+
+test "the seed chooses the bumps" {
+  fold = fold_about(northward, roughness: 5.0)
+  expect Surface.new(fold, 1).spot(0.1, 0.2) == Surface.new(fold, 1).spot(0.1, 0.2)
+  expect Surface.new(fold, 1).spot(0.1, 0.2) != Surface.new(fold, 2).spot(0.1, 0.2)
+}
