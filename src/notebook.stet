@@ -1,0 +1,50 @@
+// Writes the field notebook. Students get it, so it has the readings and nothing of the answer.
+import unicode
+import ./orientation { Azimuth, Plane, dip_direction_of }
+import ./surface { Meters }
+import ./survey { Station }
+
+const heading = """
+  FIELD NOTEBOOK
+  Bedding is in degrees, by the right-hand rule: it dips to the right of the strike.
+  Positions are in meters from the middle of the outcrop.
+  """
+
+const compass_points: List<Text> = ["N", "NE", "E", "SE", "S", "SW", "W", "NW"]
+
+pub fn write(stations: [Station], wavelength: Meters) -> Text {
+  places = decimal_places(wavelength)
+  var rows: List<List<Text>> = [["Station", "East", "North", "Up", "Strike", "Dip", "Dips toward"]]
+  for index, station in stations {
+    rows.push([
+      "{index + 1}",
+      distance(station.position.x, places),
+      distance(station.position.y, places),
+      distance(station.position.z, places),
+      station.bedding.strike.zero_pad(3),
+      station.bedding.dip.zero_pad(2),
+      dips_toward(station.bedding),
+    ])
+  }
+
+  columns = unicode.format_table(rows, [:right, :right, :right, :right, :right, :right])
+  "{heading}\n\n{columns}"
+}
+
+// Positions are given to a thousandth of a wavelength or better.
+fn decimal_places(wavelength: Meters) -> Int {
+  var places = 0
+  while wavelength * 10.0.powi(places) < 1000.0 { places += 1 }
+  places
+}
+
+// Rounding first keeps a tiny negative number from printing as -0.0.
+fn distance(meters: F64, places: Int) -> Text { meters.round_to(places).to_fixed(places) }
+
+fn dips_toward(bedding: Plane) -> Text {
+  if bedding.dip == 0 { return "level" }
+  direction = dip_direction_of(bedding.strike)
+  "{direction.zero_pad(3)} {compass_point(direction)}"
+}
+
+fn compass_point(azimuth: Azimuth) -> Str { compass_points[(azimuth + 22) / 45 % 8] }
