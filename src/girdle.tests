@@ -1,0 +1,87 @@
+import ./surface { Fold }
+import ./survey
+
+fn planes(pairs: [(Int, Int)]) -> List<Plane> {
+  pairs.map(((strike, dip)) => Plane { strike, dip })
+}
+
+fn recovered_axis(fold: Fold, count: Int, seed: u64) -> Line {
+  found = fit(survey.measure(fold, count, seed).map(station => station.bedding))
+  found?.axis else panic("a fold has a girdle")
+}
+
+test "two limbs give the line where they meet" {
+  expect fit(planes([(0, 30), (180, 50)]))?.axis.plunge == 0
+
+  // Beds that dip 45° north and 45° east meet in a line that plunges atan(1/√2) northeast.
+  expect fit(planes([(270, 45), (0, 45)]))
+    == Girdle { plane: Plane { strike: 135, dip: 55 }, axis: Line { trend: 45, plunge: 35 } }
+}
+
+test "vertical beds give a vertical axis and a level girdle" {
+  expect fit(planes([(10, 90), (70, 90), (300, 90)]))
+    == Girdle { plane: Plane { strike: 0, dip: 0 }, axis: Line { trend: 0, plunge: 90 } }
+}
+
+test "poles that favor no one girdle have none" {
+  expect fit([]) is none
+  expect fit(planes([(37, 90), (217, 90)])) is none
+  expect fit(planes([(0, 0), (0, 90), (90, 90)])) is none
+  expect fit(planes([(0, 20), (90, 20), (180, 20), (270, 20)])) is none
+}
+
+test "one reading has no girdle, however often it's repeated" (reading: Plane) {
+  expect fit(List.filled(each(1, 2, 1000), reading)) is none
+}
+
+test "a single different reading among many is enough for a girdle" {
+  var readings = List.filled(300_000, Plane { strike: 33, dip: 47 })
+  expect fit(readings) is none
+  readings.push(Plane { strike: 33, dip: 48 })
+  expect fit(readings)?.axis.plunge == 0
+}
+
+test "the axes that are found are eigenvectors, to a float's precision" (readings: List<Plane>) {
+  tensor = orientation_tensor(readings)
+  for axis in eigenvectors(tensor) {
+    expect axis.length().is_near(1.0, 1e-13)
+    expect tensor.apply(axis).cross(axis).length() <= 1e-13 * F64(readings.size)
+  }
+}
+
+// Works from the definition, without the tensor.
+fn root_mean_square_sine(readings: [Plane], axis: Line) -> F64 {
+  total = readings.sum(reading => reading.pole().vector().dot(axis.vector()).powi(2))
+  (total / F64(readings.size)).sqrt()
+}
+
+test "a search of the hemisphere finds no better girdle" (readings: [Plane; 5]) {
+  found = fit(readings) else return
+
+  // Rounding the axis changes each sine by no more than the angle that it moves.
+  limit = root_mean_square_sine(readings, found.axis) - 0.71.to_radians()
+  for trend in 0..360 by 5 {
+    for plunge in 0..=90 by 5 {
+      expect root_mean_square_sine(readings, Line { trend, plunge }) >= limit
+    }
+  }
+}
+
+test "a smooth fold gives back its axis" (axis: Line, seed: u64) {
+  fold = Fold { axis, wavelength: 100.0, amplitude: 20.0, roughness: 0.0 }
+  recovered = recovered_axis(fold, 200, seed)
+  expect recovered.plunge == axis.plunge
+  expect recovered.degrees_from(axis) < if axis.plunge <= 60 { 1e-6 } else { 0.5 }
+}
+
+// Near the vertical, a degree of trend is a smaller arc than whole-degree readings can resolve.
+test "a steep axis may come back with a slightly different trend" {
+  axis = Line { trend: 0, plunge: 84 }
+  fold = Fold { axis, wavelength: 100.0, amplitude: 20.0, roughness: 0.0 }
+  expect recovered_axis(fold, 200, 2284106209126425301).degrees_from(axis).is_near(0.1045, 1e-4)
+}
+
+test "a rough fold gives back nearly its axis" (axis: Line, seed: u64) {
+  fold = Fold { axis, wavelength: 100.0, amplitude: 20.0, roughness: 5.0 }
+  expect recovered_axis(fold, 200, seed).degrees_from(axis) < 3.0
+}
