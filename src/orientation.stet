@@ -18,6 +18,14 @@ pub data Line { trend: Azimuth, plunge: Inclination }
 // A plane, which dips to the right of someone who faces along its strike.
 pub data Plane { strike: Azimuth, dip: Inclination }
 
+pub Line is Shown {
+  fn text(self) -> Text { "trend {@trend.zero_pad(3)}°, plunge {@plunge.zero_pad(2)}°" }
+}
+
+pub Plane is Shown {
+  fn text(self) -> Text { "strike {@strike.zero_pad(3)}°, dip {@dip.zero_pad(2)}°" }
+}
+
 pub fn strike_of(dip_direction: Azimuth) -> Azimuth {
   claim never panics
 
