@@ -1,12 +1,14 @@
 // The command: reads the options, surveys the fold and saves what it made.
 import cli
 import io
+import ./girdle
 import ./notebook
 import ./orientation { Azimuth, Inclination, Line }
+import ./stereonet
 import ./surface { Fold, Meters, Roughness }
 import ./survey
 
-// Makes a field notebook of strikes and dips, measured on a synthetic fold whose axis you choose.
+// Measures strike and dip on a synthetic fold. Prints a field notebook, and saves a stereonet.
 data Options {
   trend: Azimuth = 40,          // the fold axis's trend, 0 to 359
   plunge: Inclination = 20,     // the fold axis's plunge, 0 to 90
@@ -16,6 +18,7 @@ data Options {
   stations: StationCount = 50,  // how many readings to take
   seed: u64 = 1,                // chooses the bumps and the stations
   notebook: cli.File?,          // save the notebook here instead of printing it
+  stereonet: cli.File?,         // save the SVG here instead of in stereonet.svg
 }
 
 Options is cli.Cli {
@@ -38,12 +41,36 @@ fn Options.fold(self) -> Fold {
   }
 }
 
+// The ways that a run can fail, apart from its options and its files.
+type Failure = no_girdle | same_file
+
+fn run(options: Options) {
+  notebook_path = options.notebook?.path()
+  stereonet_path = options.stereonet?.path() else "stereonet.svg"
+  if notebook_path is some(path) and io.is_within(path, stereonet_path) { fail Failure.same_file }
+
+  fold = options.fold()
+  stations = survey.measure(fold, options.stations, options.seed)
+  readings = stations.map(station => station.bedding)
+  fitted = girdle.fit(readings) else fail Failure.no_girdle
+
+  // The stereonet goes first, so that it's saved even if the notebook is piped to `head`.
+  io.save_or_print(stereonet_path, add => add(stereonet.draw(fold, options.seed, readings, fitted)))
+  io.save_or_print(notebook_path, add => add(notebook.write(stations, fold.wavelength)))
+}
+
 fn main() -> u8 {
   options = cli.read<Options>("outcrop") catch e { return cli.report(e) }
-  stations = survey.measure(options.fold(), options.stations, options.seed)
-  text = notebook.write(stations, options.wavelength)
-  io.save_or_print(options.notebook?.path(), add => add(text)) catch e {
-    return io.report(3, "outcrop: couldn't write the notebook: {e}")
+  run(options) catch e {
+    return match e {
+      Failure(:no_girdle) => io.report(
+        1,
+        "outcrop: these readings have no single best girdle. Try more stations or a larger amplitude",
+      )
+      Failure(:same_file) =>
+        cli.report(cli.invalid("outcrop", "the notebook and the stereonet need separate files"))
+      io.Error(reason) => io.report(3, "outcrop: couldn't write {reason}")
+    }
   }
 
   0

@@ -44,11 +44,48 @@ test "a setting that's out of range is refused by name" with scenarios {
   })
 }
 
-test "a notebook that can't be saved is reported" with scenarios {
+test "the stereonet is saved in stereonet.svg, or where it's asked for" with scenarios {
   with_tool(() => {
-    expect run_command("--notebook absent/notes.txt") == CommandResult {
-      exit_code: 3,
-      stderr: "outcrop: couldn't write the notebook: \"absent/notes.txt\": no such file or folder\n",
+    expect run_command("--trend 125 --plunge 30 --roughness 0 --stereonet key.svg").exit_code == 0
+    expect read_file("stereonet.svg") is none
+    svg = read_file("key.svg") else panic("nothing was saved")
+    expect svg.contains("True axis: trend 125°, plunge 30°")
+    expect svg.contains("Recovered axis: trend 125°, plunge 30°")
+    expect svg.contains("Best-fit girdle: strike 215°, dip 60°")
+    expect run_command("--trend 125 --plunge 30 --roughness 0").exit_code == 0
+    expect read_file("stereonet.svg") == svg
+  })
+}
+
+test "readings with no girdle are refused, and nothing is written" with scenarios {
+  with_tool(() => {
+    expect run_command("--amplitude 0.001 --roughness 0 --notebook notes.txt") == CommandResult {
+      exit_code: 1,
+      stderr: "outcrop: these readings have no single best girdle. Try more stations or a larger amplitude\n",
+    }
+
+    expect read_file("notes.txt") is none and read_file("stereonet.svg") is none
+  })
+}
+
+test "one output can't overwrite the other" with scenarios {
+  with_tool(() => {
+    for arguments in ["--notebook stereonet.svg", "--notebook a --stereonet ./a"] {
+      refused = run_command(arguments)
+      expect refused.exit_code == 2 and refused.stderr.contains("need separate files")
+    }
+
+    expect read_file("a") is none and read_file("stereonet.svg") is none
+  })
+}
+
+test "a file that can't be saved is reported" with scenarios {
+  with_tool(() => {
+    for option in ["--notebook", "--stereonet"] {
+      expect run_command("{option} absent/file") == CommandResult {
+        exit_code: 3,
+        stderr: "outcrop: couldn't write \"absent/file\": no such file or folder\n",
+      }
     }
   })
 }
