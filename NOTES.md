@@ -20,3 +20,21 @@
 5. The known answer is right: the readings are those of the surface, and a smooth fold gives back
    the axis that I asked for.
 6. The same settings and seed give me the same exercise again.
+
+## Other rules
+- The fold is a cosine wave with a vertical axial plane. The outcrop is two wavelengths across the
+  axis and two along it, with a crest through its middle, and stations are spread evenly over that
+  square.
+- The bumps are a quarter of a wavelength apart and finer, so a fold that's scaled up gives the same
+  readings. The tangent of the roughness is their root-mean-square slope.
+- Asking for more stations keeps the earlier ones.
+- A level bed is written as strike 000, dip 00, and a vertical recovered axis has trend 000. A
+  vertical bed may have either of its two strikes, and a level recovered axis either of its trends.
+- An overturned bed is recorded like any other, with no mark for its way up.
+- A level axis is marked at both ends on the stereonet.
+- Positions are given to a thousandth of a wavelength or better.
+- The range of the wavelength and the amplitude isn't from the spec. It keeps their ratio within
+  what floats can resolve. An amplitude of 0 is refused, since a flat bed has no axis.
+- Only memory limits the number of stations.
+- The two outputs can't be the same file. The stereonet is saved first, and stays if the notebook
+  then can't be written.
