@@ -1,7 +1,11 @@
 // These tests run the real main on a simulated machine.
+import codec
+import sha256
 import server/scenarios { CommandResult, read_file, run_command, start_command }
 
 fn with_tool(scene: fn()) { scenarios.run(main, autostart: false, scene) }
+
+fn saved_stereonet() -> Text { read_file("stereonet.svg") else panic("nothing was saved") }
 
 test "the notebook is printed, or saved where it's asked for" with scenarios {
   with_tool(() => {
@@ -95,5 +99,74 @@ test "a reader that goes away ends the tool with 141" with scenarios {
     process = start_command("")
     process.close_output()
     expect process.wait_for_exit(1m) == 141
+  })
+}
+
+// A teacher who has handed out an exercise has to be able to make it again. So if one of the next
+// three tests fails, mend the code, and don't record the new output.
+const readme: Str = embed "../README.md"
+
+test "the notebook in the README is the one that's printed" with scenarios {
+  with_tool(() => {
+    lines = run_command("--stations 3").stdout.lines()
+    indented = lines.map(line => if line.is_empty() { "" } else { "    {line}" }).join("\n")
+    expect readme.contains("    tmp/main --stations 3\n\n{indented}\n\n")
+  })
+}
+
+test "an exercise with every setting changed keeps its notebook and its answer" with scenarios {
+  with_tool(() => {
+    fold = "--trend 125 --plunge 30 --wavelength 0.6 --amplitude 0.18 --roughness 8"
+    expect run_command("{fold} --stations 6 --seed {u64.max_value()}").stdout == """
+      FIELD NOTEBOOK
+      Bedding is in degrees, by the right-hand rule: it dips to the right of the strike.
+      Positions are in meters from the middle of the outcrop.
+
+      Station     East    North       Up  Strike  Dip  Dips toward
+            1   0.2403  -0.2556  -0.0469     104   53  194 S
+            2   0.2799  -0.2072   0.0087     036   35  126 SE
+            3   0.2006  -0.2361  -0.0370     108   53  198 S
+            4   0.3103  -0.0312  -0.1712     328   69  058 NE
+            5   0.0073  -0.1954  -0.0698     106   73  196 S
+            6  -0.2947   0.5622   0.1181     016   34  106 E
+
+      """
+
+    svg = saved_stereonet()
+    expect svg.contains(">Poles to bedding: 6<")
+    expect svg.contains(">Best-fit girdle: strike 219°, dip 57°<")
+    expect svg.contains(">True axis: trend 125°, plunge 30°<")
+    expect svg.contains(">Recovered axis: trend 129°, plunge 33°<")
+    expect svg.contains(">The two axes are 4.5° apart.<")
+    expect svg.contains(
+      ">Wavelength 0.6 m, amplitude 0.18 m, roughness 8°, seed {u64.max_value()}<"
+    )
+  })
+}
+
+// `digest` is the start of what sha256sum prints for the notebook.
+fn expect_exercise(arguments: Str, digest: Str, answer: Str) {
+  expect codec.hex(sha256.sha256(run_command(arguments).stdout))[..16] == digest
+  expect saved_stereonet().contains(">Recovered axis: {answer}<")
+}
+
+test "longer exercises keep their notebooks and their answers" with scenarios {
+  with_tool(() => {
+    expect_exercise("", "cd2f5cd88d1bdde0", "trend 041°, plunge 21°")
+    expect_exercise(
+      "--trend 125 --plunge 30 --wavelength 60 --amplitude 18 --roughness 8 --stations 80 --seed 7",
+      "b846662d97d0ac0c",
+      "trend 124°, plunge 30°",
+    )
+    expect_exercise(
+      "--trend 0 --plunge 0 --wavelength 2500 --amplitude 1500 --roughness 25 --stations 2000 --seed 0",
+      "bd219f8c3b09c637",
+      "trend 180°, plunge 00°",
+    )
+    expect_exercise(
+      "--trend 359 --plunge 90 --wavelength 0.004 --amplitude 0.001 --stations 2000 --seed 4294967297",
+      "a3e54cd3dd7de8d7",
+      "trend 000°, plunge 90°",
+    )
   })
 }
