@@ -17,6 +17,25 @@ test "a smooth fold has the wavelength and the amplitude that were asked for" {
   expect is_at(surface.spot(1.0, 0.3), 100.0, 30.0, 20.0)
 }
 
+test "a smooth fold of any size is a cosine wave about its axis" (
+  axis: Line,
+  wavelength: Meters,
+  amplitude: Meters,
+  place: (i8, i8),
+) {
+  (across, along) = (F64(place.0) / 128.0, F64(place.1) / 128.0)
+  spot = Surface.new(Fold { axis, wavelength, amplitude, roughness: 0.0 }, 1).spot(across, along)
+
+  // The axial plane is vertical, so the direction across the fold is level.
+  right = Line { trend: (axis.trend + 90) % 360, plunge: 0 }.vector()
+  up = right.cross(axis.vector())
+  position =
+    (right * across + axis.vector() * along) * wavelength + up * (amplitude * (tau * across).cos())
+  normal = up * wavelength + right * (tau * amplitude * (tau * across).sin())
+  expect (spot.position - position).length() <= 1e-12 * (wavelength + amplitude)
+  expect space.angle_between(spot.normal, normal) < 1e-9
+}
+
 test "a crest runs along the axis, and every smooth pole is at right angles to it" (
   axis: Line,
   across: i8,

@@ -1,4 +1,5 @@
 import math { tau }
+import ./surface { Roughness }
 
 const upright = Fold {
   axis: Line { trend: 0, plunge: 0 },
@@ -27,6 +28,37 @@ test "stations are spread evenly over the outcrop" {
 
   expect counts.size == 16
   expect counts.all((_, count) => 900 <= count <= 1100)
+  expect counts.all(((east, north), _) => -2 <= east < 2 and -2 <= north < 2)
+}
+
+test "each station reads the surface that has this seed's bumps" (axis: Line, seed: u64) {
+  wavelength = each(0.03, 100.0, 7500.0)
+  fold = Fold { axis, wavelength, amplitude: wavelength / 4.0, roughness: each(5.0, 40.0) }
+  layer = Surface.new(fold, seed)
+
+  // A seed picks the same places on every fold, and on the upright one they can be read off.
+  places = measure(upright, 10, seed).map(station => station.position.xy() / upright.wavelength)
+  for index, station in measure(fold, 10, seed) {
+    spot = layer.spot(places[index].x, places[index].y)
+    expect (station.position - spot.position).length() < 1e-9 * wavelength
+    cosine = station.bedding.pole().vector().dot(spot.normal).abs() / spot.normal.length()
+    expect cosine >= 0.71.to_radians().cos()
+  }
+}
+
+test "a fold that's scaled gives the same readings, at scaled positions" (
+  axis: Line,
+  roughness: Roughness,
+  seed: u64,
+) {
+  scale = each(1e-4, 0.37, 3.0, 1e4)
+  fold = Fold { axis, wavelength: 100.0, amplitude: 20.0, roughness }
+  scaled = measure(Fold { ..fold, wavelength: 100.0 * scale, amplitude: 20.0 * scale }, 10, seed)
+  for index, station in measure(fold, 10, seed) {
+    expect scaled[index].bedding == station.bedding
+    expect (scaled[index].position / scale - station.position).length()
+      <= 1e-9 * station.position.length()
+  }
 }
 
 test "a seed repeats its stations, and asking for more keeps the first ones" (
