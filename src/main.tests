@@ -1,6 +1,7 @@
 // These tests run the real main on a simulated machine.
 import codec
 import sha256
+import vectors { vec3 }
 import server/scenarios { CommandResult, read_file, run_command, start_command }
 
 fn with_tool(scene: fn()) { scenarios.run(main, autostart: false, scene) }
@@ -28,13 +29,46 @@ test "the same settings give the same notebook, and each setting changes it" wit
   })
 }
 
+test "the notebook has the survey of the fold that was asked for, finely enough" (
+  axis: Line,
+  roughness: Roughness,
+  seed: u64,
+) with scenarios {
+  wavelength = each(0.001, 0.07, 9.9, 999.0, 1e6)
+  fold = Fold { axis, wavelength, amplitude: wavelength * 0.5 + 0.001, roughness }
+  with_tool(() => {
+    shape = "--wavelength {wavelength} --amplitude {fold.amplitude} --roughness {roughness}"
+    printed = run_command("--trend {axis.trend} --plunge {axis.plunge} {shape} --seed {seed}")
+    stations = survey.measure(fold, 50, seed)
+
+    // A roughness within a hair of 90° can make every station read the same.
+    if girdle.fit(stations.map(station => station.bedding)) is none {
+      expect roughness > 89.0 and printed.exit_code == 1 and printed.stdout == ""
+      return
+    }
+
+    rows = printed.stdout.lines()[5..]
+    expect rows.size == 50
+    for index, station in stations {
+      cells = rows[index].words().filter_map(word => word.to_float())
+      expect cells[0] == F64(index + 1)
+
+      // Rounding to a thousandth of a wavelength moves a position by half of that at most.
+      error = vec3(cells[1], cells[2], cells[3]) - station.position
+      expect error.max_abs_component()
+        <= wavelength / 1999.0 + 1e-15 * station.position.max_abs_component()
+      expect (cells[4], cells[5]) == (F64(station.bedding.strike), F64(station.bedding.dip))
+    }
+  })
+}
+
 test "a setting that's out of range is refused by name" with scenarios {
   with_tool(() => {
     for name, values in Map.of_pairs([
       ("trend", "-1 360 12.5"),
       ("plunge", "-1 91"),
-      ("wavelength", "0 -5 1000001 NaN"),
-      ("amplitude", "0 -5 1e400"),
+      ("wavelength", "0 -5 0.0009 1000001 NaN"),
+      ("amplitude", "0 -5 0.0009 1000001 1e400"),
       ("roughness", "-0.1 90 NaN"),
       ("stations", "-1 0 1"),
       ("seed", "-1 x"),

@@ -20,3 +20,12 @@ expect [0.001, 0.5, 99.0, 100.0, 1000.0, 1e6].map(meters => decimal_places(meter
 
 expect [0, 22, 23, 67, 68, 180, 337, 338, 359].map(azimuth => "{compass_point(azimuth)}")
   == ["N", "N", "NE", "NE", "E", "S", "NW", "N", "N"]
+
+test "every dip direction is a quarter turn from its strike, and has the nearest compass point" {
+  strike = each(0..360)
+  direction = if strike < 270 { strike + 90 } else { strike - 270 }
+  points = "N NE E SE S SW W NW N".words().list()
+  nearest = (F64(direction) / 45.0).round().to_int() else panic("an azimuth is finite")
+  expect dips_toward(Plane { strike, dip: each(1, 90) })
+    == "{direction.zero_pad(3)} {points[nearest]}"
+}
