@@ -34,6 +34,61 @@ test "only a level axis is marked at both ends" {
   expect group(drawing(Line { trend: 90, plunge: 1 }, readings), "true-axis").count("<circle") == 1
 }
 
+test "only a level recovered axis is marked at both ends" {
+  upright = Line { trend: 0, plunge: 90 }
+  level = drawing(upright, [Plane { strike: 90, dip: 30 }, Plane { strike: 270, dip: 50 }])
+  expect group(level, "recovered-axis").count("<path") == 2
+  expect group(level, "recovered-axis").contains("translate(300.00 0.00)")
+  expect group(level, "recovered-axis").contains("translate(-300.00 0.00)")
+  gentle = drawing(upright, [Plane { strike: 0, dip: 1 }, Plane { strike: 90, dip: 90 }])
+  expect gentle.contains("Recovered axis: trend 090°, plunge 01°")
+  expect group(gentle, "recovered-axis").count("<path") == 1
+}
+
+// Returns the number in the first attribute that has this name.
+fn attribute(element: Str, name: Str) -> F64? {
+  (try element.cut_text(" {name}=\"").1).cut('"').0.to_float()
+}
+
+test "every possible pole is written within the circle, where the textbook formula puts it" {
+  var planes = List<Plane>()
+  for strike in 0..360 {
+    for dip in 0..=90 { planes.push(Plane { strike, dip }) }
+  }
+
+  // All of the planes together favor no one girdle, so the drawing is given another.
+  axis = Line { trend: 0, plunge: 0 }
+  fold = Fold { axis, wavelength: 100.0, amplitude: 2.5, roughness: 0.0 }
+  svg = draw(fold, 7, planes, girdle.fit(readings) else panic("these planes have a girdle"))
+  markers = group(svg, "poles").trim().lines()
+  expect markers.size == planes.size
+  for index, plane in planes {
+    x = attribute(markers[index], "cx") else panic("a pole has no x")
+    y = attribute(markers[index], "cy") else panic("a pole has no y")
+    expect (x * 100.0).round().powi(2) + (y * 100.0).round().powi(2) <= 30_000.0.powi(2)
+    distance = 300.0 * 2.0.sqrt() * (F64(plane.dip) / 2.0).to_radians().sin()
+    bearing = F64(plane.strike - 90).to_radians()
+    expect x.is_near(distance * bearing.sin(), 0.011)
+    expect y.is_near(-distance * bearing.cos(), 0.011)
+  }
+}
+
+test "the net says what it is, and each compass letter is just outside it on its own side" {
+  svg = drawing(Line { trend: 0, plunge: 0 }, readings)
+  expect svg.contains(">Equal area, lower hemisphere<")
+  for (letter, right, down) in [
+    ("N", 0.0, -1.0),
+    ("E", 1.0, 0.0),
+    ("S", 0.0, 1.0),
+    ("W", -1.0, 0.0),
+  ] {
+    expect svg.count(">{letter}</text>") == 1
+    label = svg.cut_text(">{letter}</text>").0.cut_last('<').1 else panic("a letter has no tag")
+    expect (attribute(label, "x") else 0.0).is_near(325.0 * right, 10.0)
+    expect (attribute(label, "y") else 0.0).is_near(325.0 * down, 10.0)
+  }
+}
+
 test "the legend gives the answer and the settings" {
   svg = drawing(Line { trend: 45, plunge: 5 }, readings)
   expect svg.contains(">Poles to bedding: 2<")

@@ -4,7 +4,7 @@ stereonet agrees. It shares no code with the program."""
 import os
 import re
 import subprocess
-from math import cos, hypot, radians, sin, sqrt
+from math import acos, atan2, cos, degrees, dist, hypot, radians, sin, sqrt
 from xml.etree import ElementTree
 
 
@@ -29,6 +29,76 @@ def best_axis(poles):
         matrix = [[dot(a, b) / trace**2 for b in matrix] for a in matrix]
     axis = max(matrix, key=lambda row: hypot(*row))
     return [part / hypot(*axis) for part in axis]
+
+
+def points(polyline):
+    return [tuple(map(float, pair.split(","))) for pair in polyline.get("points").split()]
+
+
+def direction(x, y, radius):
+    """Undoes the equal-area projection of a place in the drawing."""
+    squared = (x * x + y * y) / radius**2
+    scale = sqrt(2 - squared) / radius
+    return (x * scale, -y * scale, squared - 1)
+
+
+def check_axis(places, trend, plunge, radius):
+    trends = [trend, trend + 180] if plunge == 0 else [trend]
+    assert len(places) == len(trends)
+    for end in trends:
+        assert min(dist(direction(*at, radius), line(end, plunge)) for at in places) < 2e-4
+
+
+def check_girdle(path, axis, is_level, radius):
+    """The trace is at right angles to the axis, and goes half way around it, or all the way."""
+    trace = [direction(*at, radius) for at in path]
+    assert all(abs(dot(each, axis)) < 2e-4 for each in trace)
+    assert dist(trace[-1], trace[0] if is_level else [-part for part in trace[0]]) < 4e-4
+    length = sum(dist(a, b) for a, b in zip(trace, trace[1:]))
+    assert abs(length - radians(360 if is_level else 180)) < 0.01
+
+
+def check_net():
+    """The net is in view, with a grid line and a tick at every ten degrees."""
+    svg = ElementTree.parse("stereonet.svg").getroot()
+    radius = float(svg.find(".//*[@id='primitive']").get("r"))
+    left, top, width, height = map(float, svg.get("viewBox").split())
+    assert min(-left, -top, left + width, top + height) > radius + 40
+
+    ticks, meridians, parallels = [], [], []
+    for polyline in svg.iterfind(".//{*}polyline"):
+        path = points(polyline)
+        if polyline.get("stroke"):
+            continue  # This is the girdle, or its symbol in the legend.
+        if len(path) == 2:
+            ticks.append(round(degrees(atan2(path[1][0], -path[1][1]))) % 360)
+            continue
+        trace = [direction(*at, radius) for at in path]
+        east, north, up = trace[len(trace) // 2]
+        if all(abs(each[1] - north) < 2e-4 for each in trace):
+            parallels.append(round(degrees(acos(north))))
+        else:
+            assert all(abs(each[0] * up - each[2] * east) < 4e-4 for each in trace)
+            meridians.append(round(degrees(acos(east))))
+    assert sorted(ticks) == list(range(0, 360, 10))
+    assert sorted(meridians) == sorted(parallels) == list(range(10, 180, 10))
+
+
+def check_symbols():
+    """Each line of the legend has the symbol that's used for it on the net."""
+
+    def look(symbol):
+        place = ("cx", "cy", "points", "transform")
+        return symbol.tag, {key: value for key, value in symbol.items() if key not in place}
+
+    svg = ElementTree.parse("stereonet.svg").getroot()
+    entries = svg.findall(".//*[@id='legend']/{*}g")
+    assert {label.text.split(":")[0]: look(symbol) for symbol, label in entries} == {
+        "Poles to bedding": look(svg.find(".//*[@id='poles']")[0]),
+        "Best-fit girdle": look(svg.find(".//*[@id='girdle']")[0]),
+        "True axis": look(svg.find(".//*[@id='true-axis']")[0]),
+        "Recovered axis": look(svg.find(".//*[@id='recovered-axis']")[0]),
+    }
 
 
 def check(count, arguments):
@@ -60,10 +130,22 @@ def check(count, arguments):
     for in_girdle in line(int(strike), 0), line(int(strike) + 90, int(dip)):
         assert abs(dot(recovered, in_girdle)) < 1e-12, arguments
 
+    check_girdle(points(svg.find(".//*[@id='girdle']")[0]), recovered, int(dip) == 0, radius)
+    shifts = [marker.get("transform") for marker in svg.find(".//*[@id='recovered-axis']")]
+    places = [tuple(map(float, re.findall(r"[-\d.]+", shift))) for shift in shifts]
+    check_axis(places, int(trend), int(plunge), radius)
+    trend, plunge = re.search(r"True axis: trend (\d+)°, plunge (\d+)°", legend).groups()
+    rings = svg.find(".//*[@id='true-axis']")
+    places = [(float(ring.get("cx")), float(ring.get("cy"))) for ring in rings]
+    check_axis(places, int(trend), int(plunge), radius)
+
 
 check(50, "")
+check_net()
+check_symbols()
 check(2, "--seed 3")
 check(300, "--trend 0 --plunge 0 --amplitude 60 --roughness 10")
+check(300, "--trend 70 --plunge 0 --roughness 0")
 check(300, "--trend 359 --plunge 90 --roughness 0")
 check(300, "--trend 200 --plunge 65 --wavelength 0.4 --amplitude 0.05 --roughness 20")
 check(300, "--wavelength 0.001 --amplitude 1000000 --seed 18446744073709551615")
