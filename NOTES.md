@@ -37,4 +37,4 @@
   what floats can resolve. An amplitude of 0 is refused, since a flat bed has no axis.
 - Only memory limits the number of stations.
 - The two outputs can't be the same file. The stereonet is saved first, and stays if the notebook
-  then can't be written.
+  then can't be written, or its name turns out to be a second one for the new stereonet.

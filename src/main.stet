@@ -56,6 +56,12 @@ fn run(options: Options) {
 
   // The stereonet goes first, so that it's saved even if the notebook is piped to `head`.
   io.save_or_print(stereonet_path, add => add(stereonet.draw(fold, options.seed, readings, fitted)))
+
+  // Some second names for a file, such as a link to it, only show once the file exists.
+  if notebook_path is some(path) and io.is_same_file(path, stereonet_path) {
+    fail Failure.same_file
+  }
+
   io.save_or_print(notebook_path, add => add(notebook.write(stations, fold.wavelength)))
 }
 

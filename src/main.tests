@@ -117,6 +117,22 @@ test "one output can't overwrite the other" with scenarios {
   })
 }
 
+test "the notebook can't overwrite the stereonet on a disk that ignores case" with scenarios {
+  with_tool(() => {
+    scenarios.main_host().edit_disk(disk => { disk.ignores_case = true })
+    refused = run_command("--notebook KEY --stereonet key")
+    expect refused.exit_code == 2 and refused.stderr.contains("need separate files")
+    expect read_file("key") is some(saved) and saved.starts_with("<svg")
+  })
+}
+
+test "the stereonet stays if the notebook can't be saved" with scenarios {
+  with_tool(() => {
+    expect run_command("--notebook absent/file").exit_code == 3
+    expect saved_stereonet().ends_with("</svg>\n")
+  })
+}
+
 test "a file that can't be saved is reported" with scenarios {
   with_tool(() => {
     for option in ["--notebook", "--stereonet"] {

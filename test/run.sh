@@ -8,3 +8,14 @@ cmp printed.txt saved.txt
 test "$(wc -l < saved.txt)" -eq 35
 
 "$PROGRAM" --help | grep -q -- --roughness
+
+# A link to a file that isn't there yet doesn't let the notebook replace the stereonet.
+ln -s key.svg link
+for outputs in "--notebook link --stereonet key.svg" "--notebook key.svg --stereonet link"; do
+  code=0
+  "$PROGRAM" $outputs 2> error.txt || code=$?
+  test "$code" -eq 2
+  grep -q "need separate files" error.txt
+  grep -q "^<svg" key.svg
+  rm key.svg
+done
