@@ -44,10 +44,17 @@ fn Options.fold(self) -> Fold {
 // The ways that a run can fail, apart from its options and its files.
 type Failure = no_girdle | same_file
 
+// Returns true if standard output is redirected to this file. Saving the file would then lose
+// what's printed, which can't happen with a pipe or a terminal.
+fn is_printing_to(path: Path) -> Bool {
+  io.is_same_file("/dev/stdout", path) and io.stat(path)?.kind == :file
+}
+
 fn run(options: Options) {
   notebook_path = options.notebook?.path()
   stereonet_path = options.stereonet?.path() else "stereonet.svg"
   if notebook_path is some(path) and io.is_within(path, stereonet_path) { fail Failure.same_file }
+  if notebook_path is none and is_printing_to(stereonet_path) { fail Failure.same_file }
 
   fold = options.fold()
   stations = survey.measure(fold, options.stations, options.seed)

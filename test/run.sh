@@ -19,3 +19,11 @@ for outputs in "--notebook link --stereonet key.svg" "--notebook key.svg --stere
   grep -q "^<svg" key.svg
   rm key.svg
 done
+
+# A printed notebook isn't lost by being redirected to the stereonet's file. A pipe can take both.
+code=0
+"$PROGRAM" --stereonet key.svg > key.svg 2> error.txt || code=$?
+test "$code" -eq 2
+grep -q "need separate files" error.txt
+"$PROGRAM" --stations 30 --stereonet /dev/stdout | cat > both.txt
+cat stereonet.svg printed.txt | cmp - both.txt
