@@ -1,4 +1,8 @@
 // The command: reads the options, surveys the fold and saves what it made.
+
+// This covers every module. It makes the prover show that no strike or dip is ever out of range.
+must only panic explicitly
+
 import cli
 import io
 import ./girdle

@@ -31,15 +31,25 @@ pub fn write(stations: [Station], wavelength: Meters) -> Text {
   "{heading}\n\n{columns}"
 }
 
+// The shortest wavelength, a millimeter, takes six decimal places.
+type Places = Int where 0 <= it <= 6
+
 // Positions are given to a thousandth of a wavelength or better.
-fn decimal_places(wavelength: Meters) -> Int {
+fn decimal_places(wavelength: Meters) -> Places {
+  claim wavelength * 10.0.powi(result) >= 1000.0
+
   var places = 0
-  while wavelength * 10.0.powi(places) < 1000.0 { places += 1 }
+  while wavelength * 10.0.powi(places) < 1000.0 {
+    invariant 0 <= places <= 6
+
+    places += 1
+  }
+
   places
 }
 
 // Rounding first keeps a tiny negative number from printing as -0.0.
-fn distance(meters: F64, places: Int) -> Text { meters.round_to(places).to_fixed(places) }
+fn distance(meters: F64, places: Places) -> Text { meters.round_to(places).to_fixed(places) }
 
 fn dips_toward(bedding: Plane) -> Text {
   if bedding.dip == 0 { return "level" }

@@ -82,12 +82,25 @@ pub fn Line.vector(self) -> Vector {
 // Rounds a direction to whole degrees. It may point up or down, and have any length but 0. A
 // vertical line gets a trend of 0.
 pub fn Line.nearest(direction: Vector) -> Line {
-  require direction.is_finite(), direction.max_abs_component() > 0.0
+  if not direction.is_finite() or direction.max_abs_component() == 0.0 {
+    panic("a direction is finite, and isn't zero")
+  }
 
   down = if direction.z > 0.0 { direction * -1.0 } else { direction }
-  plunge = whole_degrees((-down.z).atan2(down.xy().length()))
+  plunge = nearest_inclination(-down.z, down.xy().length())
   if plunge == 90 { return Line { trend: 0, plunge } }
   Line { trend: whole_degrees(down.x.atan2(down.y)).floor_mod(360), plunge }
+}
+
+// The slopes of 0.5°, 1.5° and so on up to 89.5°, where rounding goes from one degree to the next.
+const half_degree_slopes = List.filled_by(90, degrees => (F64(degrees) + 0.5).to_radians().tan())
+
+// Counts the half degrees that a slope is steeper than. That gives the same as rounding an
+// arctangent, but its range can be proved.
+fn nearest_inclination(drop: F64, run: F64) -> Inclination {
+  claim never panics
+
+  half_degree_slopes.partition_point(slope => slope * run < drop)
 }
 
 fn whole_degrees(radians: F64) -> Int {

@@ -38,6 +38,14 @@ test "every plane falls to the right of its strike, at right angles to its pole"
   }
 }
 
+test "a dip changes at each half degree" {
+  dip = each(0..90)
+  for (offset, expected) in [(-1e-9, dip), (1e-9, dip + 1)] {
+    tilt = (F64(dip) + 0.5 + offset).to_radians()
+    expect measure(vec3(0.6 * tilt.sin(), -0.8 * tilt.sin(), tilt.cos()) * 7.0).dip == expected
+  }
+}
+
 test "rounding moves a direction by 0.71 degrees at most" (x: i16, y: i16, z: i16) {
   direction = vec3(F64(x), F64(y), F64(z)).normalize() else return
   expect Line.nearest(direction).vector().dot(direction).abs() >= 0.71.to_radians().cos()

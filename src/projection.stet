@@ -29,11 +29,15 @@ pub fn project(direction: Vector) -> Point {
 
 // The distance from the center comes to √(1 - down) radii, which is what keeps areas equal.
 fn on_disk(east: F64, north: F64, down: F64) -> (F64, F64) {
-  require east.abs() <= 2.0, north.abs() <= 2.0, 0.0 <= down <= 2.0
-  require east * east + north * north + down * down <= 1.0 + 1e-12
-
   claim result.0.abs() <= 2.0 * F64(radius) and result.1.abs() <= 2.0 * F64(radius)
   claim result.0 * result.0 + result.1 * result.1 <= F64(radius * radius) + 0.25
+
+  if not (east.abs() <= 2.0
+      and north.abs() <= 2.0
+      and 0.0 <= down <= 2.0
+      and east * east + north * north + down * down <= 1.0 + 1e-12) {
+    panic("a projected vector is level or points down, and its length is at most 1")
+  }
 
   scale = F64(radius) / (1.0 + down).sqrt()
   (east * scale, north * scale)
