@@ -1,6 +1,11 @@
 # Notes
 
 ## Open questions
+- **Is it all right that a smooth fold may not give back its exact axis?** Rule 5 used to say that
+  it always does, but whole-degree readings can't give that. `--roughness 0 --stations 30` with
+  `--amplitude 1 --plunge 12 --seed 10` comes back 3.9° off, and with `--amplitude 10000 --seed 3`,
+  plunges of 0 and 33 give the same readings. The command still makes such an exercise, and the
+  stereonet says how far apart the axes are. It could warn or refuse instead.
 - **Should the notebook show the answer?** The spec doesn't say. It leaves out the fold's settings
   and both axes, so that it can be handed to students as it is. The stereonet is the answer key.
 - **Are angles other than strikes whole degrees too?** Here they are: dips, and the trend and plunge
@@ -17,8 +22,11 @@
    puts it.
 4. The recovered axis is perpendicular to the girdle, and the girdle is the best fit to the readings
    that my students have.
-5. The known answer is right: the readings are those of the surface, and a smooth fold gives back
-   the axis that I asked for.
+5. The known answer is right: the readings are those of the surface, and every pole of a smooth fold
+   is within 0.71° of the girdle of the axis that I asked for. The fold gives back that axis as
+   nearly as its poles' spread allows, which is within 0.71° + asin(sin 0.71° / spread). The spread
+   is the root-mean-square sine of the poles' angles from their middle, along that girdle. So poles
+   that spread by 30° give the axis to 2.2°, and ones that spread by under 0.71° needn't fix it.
 6. The same settings and seed give me the same exercise again.
 
 ## Other rules

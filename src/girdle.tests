@@ -5,9 +5,12 @@ fn planes(pairs: [(Int, Int)]) -> List<Plane> {
   pairs.map(((strike, dip)) => Plane { strike, dip })
 }
 
+fn readings_of(fold: Fold, count: Int, seed: u64) -> List<Plane> {
+  survey.measure(fold, count, seed).map(station => station.bedding)
+}
+
 fn recovered_axis(fold: Fold, count: Int, seed: u64) -> Line {
-  found = fit(survey.measure(fold, count, seed).map(station => station.bedding))
-  found?.axis else panic("a fold has a girdle")
+  fit(readings_of(fold, count, seed))?.axis else panic("a fold has a girdle")
 }
 
 test "two limbs give the line where they meet" {
@@ -67,7 +70,10 @@ test "a search of the hemisphere finds no better girdle" (readings: [Plane; 5]) 
   }
 }
 
-test "a smooth fold gives back its axis" (axis: Line, seed: u64) {
+test "a smooth fold of the default shape gives back its axis from 200 stations" (
+  axis: Line,
+  seed: u64,
+) {
   fold = Fold { axis, wavelength: 100.0, amplitude: 20.0, roughness: 0.0 }
   recovered = recovered_axis(fold, 200, seed)
   expect recovered.plunge == axis.plunge
@@ -79,6 +85,56 @@ test "a steep axis may come back with a slightly different trend" {
   axis = Line { trend: 0, plunge: 84 }
   fold = Fold { axis, wavelength: 100.0, amplitude: 20.0, roughness: 0.0 }
   expect recovered_axis(fold, 200, 2284106209126425301).degrees_from(axis).is_near(0.1045, 1e-4)
+}
+
+// Returns how far the poles spread along the girdle about this axis, as the root-mean-square sine
+// of their angles from the middle of their cluster.
+fn spread(readings: [Plane], axis: Line) -> F64 {
+  right = Line { trend: (axis.trend + 90) % 360, plunge: 0 }.vector()
+  up = right.cross(axis.vector())
+  poles = readings.map(reading => reading.pole().vector())
+  lean = poles.sum(pole => 2.0 * pole.dot(right) * pole.dot(up))
+  rise = poles.sum(pole => pole.dot(up).powi(2) - pole.dot(right).powi(2))
+  middle = lean.atan2(rise) / 2.0
+  sideways = right * middle.cos() - up * middle.sin()
+  (poles.sum(pole => pole.dot(sideways).powi(2)) / F64(poles.size)).sqrt()
+}
+
+// Take a line at an angle from the best axis. The poles' root-mean-square sine from its girdle is
+// at least their spread times the sine of that angle, which limits the angle to the true axis.
+test "any smooth fold gives back its axis, as nearly as its poles' spread allows" (
+  axis: Line,
+  seed: u64,
+) {
+  amplitude = each(0.006, 0.06, 1.2, 18.0, 600.0)
+  fold = Fold { axis, wavelength: 6.0, amplitude, roughness: 0.0 }
+  readings = readings_of(fold, each(2, 5, 30, 200), seed)
+  expect readings.all(reading => reading.pole().degrees_from(axis) >= 90.0 - 0.71)
+
+  // The addition allows for the fit's own rounding, and its tolerance for ties.
+  sine = (root_mean_square_sine(readings, axis) + 1e-6) / spread(readings, axis)
+  if sine >= 1.0 { return }  // The poles spread no further than rounding scatters them.
+  found = fit(readings) else panic("poles that spread this far have a girdle")
+  expect found.axis.degrees_from(axis) <= sine.asin().to_degrees() + 0.71
+}
+
+test "a gentle smooth fold may come back a few degrees off" {
+  axis = Line { trend: 40, plunge: 12 }
+  fold = Fold { axis, wavelength: 100.0, amplitude: 1.0, roughness: 0.0 }
+  expect recovered_axis(fold, 30, 10) == Line { trend: 36, plunge: 12 }
+}
+
+// So no fit to the readings could give back every smooth fold's axis.
+test "tight smooth folds whose axes are 33° apart can give the same readings" {
+  level = Fold {
+    axis: Line { trend: 40, plunge: 0 },
+    wavelength: 100.0,
+    amplitude: 10_000.0,
+    roughness: 0.0,
+  }
+
+  plunging = Fold { ..level, axis: Line { trend: 40, plunge: 33 } }
+  expect readings_of(level, 30, 3) == readings_of(plunging, 30, 3)
 }
 
 test "a rough fold gives back nearly its axis" (axis: Line, seed: u64) {
