@@ -44,6 +44,24 @@ test "a single different reading among many is enough for a girdle" {
   expect fit(readings)?.axis.plunge == 0
 }
 
+test "the two closest readings that there can be are enough, among many" {
+  var readings = List.filled(300_000, Plane { strike: 33, dip: 1 })
+  readings.push(Plane { strike: 34, dip: 1 })
+  expect fit(readings)?.axis.plunge == 1
+}
+
+test "a repeated reading counts every time" {
+  // These poles are at right angles to each other, so the girdle leaves out the rarest.
+  beds = planes([(0, 0), (0, 90), (90, 90)])
+  rarest = each(0..3)
+  var readings = List<Plane>()
+  for index, bed in beds {
+    readings.grow_by(if index == rarest { 1000 } else { 1001 }, bed)
+  }
+
+  expect fit(readings) is some(found) and found.axis.degrees_from(beds[rarest].pole()) < 1e-6
+}
+
 test "the axes that are found are eigenvectors, to a float's precision" (readings: List<Plane>) {
   tensor = orientation_tensor(readings)
   for axis in eigenvectors(tensor) {
