@@ -17,7 +17,7 @@ const tie_tolerance = 1e-13
 // is the eigenvector of the poles' orientation tensor that has the smallest eigenvalue.
 //
 // Returns none if no one girdle is best, as when all of the poles are the same.
-pub fn fit(readings: [Plane]) -> Girdle? {
+pub fn fit(readings: [Plane]) -> Girdle? uses nothing {
   tensor = orientation_tensor(readings)
   axes = eigenvectors(tensor).sorted_by(axis => misfit(tensor, axis))
   if misfit(tensor, axes[1]) - misfit(tensor, axes[0]) <= tie_tolerance * F64(readings.size) {

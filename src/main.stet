@@ -54,7 +54,13 @@ fn is_printing_to(path: Path) -> Bool {
   io.is_same_file("/dev/stdout", path) and io.stat(path)?.kind == :file
 }
 
-fn run(options: Options) {
+// With no clock and no unseeded random numbers, the same options give the same exercise.
+fn run(options: Options) uses files, Stdout {
+  // Nothing is saved or printed unless the readings have a girdle.
+  claim before io.save_or_print(_, _) { girdle.fit returned some(_) }
+  claim never uses files except [io.save_or_print, files.read]
+  claim never uses Stdout except [io.save_or_print]
+
   notebook_path = options.notebook?.path()
   stereonet_path = options.stereonet?.path() else "stereonet.svg"
   if notebook_path is some(path) and io.is_within(path, stereonet_path) { fail Failure.same_file }

@@ -12,7 +12,7 @@ const heading = """
 
 const compass_points: List<Text> = ["N", "NE", "E", "SE", "S", "SW", "W", "NW"]
 
-pub fn write(stations: [Station], wavelength: Meters) -> Text {
+pub fn write(stations: [Station], wavelength: Meters) -> Text uses nothing {
   places = decimal_places(wavelength)
   var rows: List<List<Text>> = [["Station", "East", "North", "Up", "Strike", "Dip", "Dips toward"]]
   for index, station in stations {

@@ -14,7 +14,7 @@ const pole_color = "#22303c"
 const true_color = "#0072b2"
 const fitted_color = "#d55e00"
 
-pub fn draw(fold: Fold, seed: u64, readings: [Plane], fitted: Girdle) -> Text {
+pub fn draw(fold: Fold, seed: u64, readings: [Plane], fitted: Girdle) -> Text uses nothing {
   svg: Html = """
     <svg xmlns="http://www.w3.org/2000/svg" width="760" height="900" viewBox="-380 -420 760 900" font-family="sans-serif" font-size="15" fill="{pole_color}">
     <title>Poles to bedding</title>

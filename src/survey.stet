@@ -10,7 +10,7 @@ pub data Station { position: Vector, bedding: Plane }
 // are equally well exposed.
 const outcrop_side = 2.0
 
-pub fn measure(fold: Fold, count: Int, seed: u64) -> List<Station> {
+pub fn measure(fold: Fold, count: Int, seed: u64) -> List<Station> uses nothing {
   require count >= 0
 
   claim result.size == count
