@@ -41,25 +41,45 @@ Files that are already there are replaced. The exit code is 1 if the readings ha
 girdle, 2 for a wrong option, and 3 if a file can't be written.
 
 A very gentle or very tight fold gives a cluster of poles and not a girdle, so its recovered axis
-can be far off, as in the field. The stereonet says how far apart the two axes are.
+can be far off, as in the field. That's so even with no roughness, since the readings are whole
+degrees. The stereonet says how far apart the two axes are.
 
 ## What's proved, and what's tested
 
 Proved:
+- Every strike is a whole number from 0 to 359, and every dip is from 0 to 90. No range check on one
+  can fail. That they're the right angles, and are printed as they are, is only tested.
 - A dip direction is a quarter turn clockwise from its strike, both are whole numbers from 0 to
   359, and converting either to the other and back gives the original.
-- No point that the projection returns is outside the primitive circle. Writing those points into
-  the SVG is only tested.
-- The recovered axis's trend and plunge are perpendicular to the girdle's strike and dip.
+- No point that the projection returns is outside the primitive circle. Where in the circle it is,
+  and writing it into the SVG, are only tested.
+- The recovered axis's trend and plunge are perpendicular to the girdle's strike and dip. Drawing
+  them, and that the girdle fits the poles, are only tested.
+- The number of decimal places that's chosen for a wavelength resolves a thousandth of it. That the
+  notebook uses that number is only tested.
+- No notebook or stereonet is saved or printed unless the fit found a girdle.
 
-Checked at run time: every measured strike is a whole number from 0 to 359, and every dip is from
-0 to 90.
+Checked by the compiler: making an exercise can't use the clock or unseeded random numbers, and the
+survey, the fit, the notebook's text and the drawing depend on nothing but their arguments.
+
+Checked at run time, since the prover can't follow trigonometry. A failure would stop the command:
+- A direction that's rounded to whole degrees is finite and isn't zero, and its bearing is finite.
+- A direction that's projected is level or points down, and its length is at most 1. Its place on
+  the net is finite.
 
 Only tested:
-- For every possible strike and dip, the bed falls to the right of its strike, and its pole plots
-  where the textbook formula puts it.
-- The readings are those of the rough surface, to the nearest degree, and the same settings repeat
-  them.
-- The girdle is the least-squares fit to the notebook's readings, to the nearest degree, and a
-  smooth fold gives back its axis to within half a degree, with 200 stations and the default shape.
-- The notebook's text and the drawing, which a separate program checks against each other.
+- For every possible strike and dip, the bed falls to the right of its strike, and the SVG has its
+  pole within the circle, where the textbook formula puts it.
+- A smooth fold is a cosine wave of the size and about the axis that were asked for, over the whole
+  range of sizes. Scaling a rough fold keeps its readings.
+- The readings are those of the rough surface that the seed chooses, to the nearest degree. The
+  bumps' slopes are checked for amplitudes from 0.01 to 1.5 wavelengths, and a roughness up to 30°.
+- Six exercises, including the two above, keep the notebooks that they have today. All but the first
+  above are checked for their recovered axes too.
+- The girdle is the least-squares fit to the notebook's readings, to the nearest degree.
+- A smooth fold gives back its axis within the bound in rule 5 of NOTES.md, for amplitudes from
+  0.001 to 100 wavelengths, and 2 to 200 stations. With 200 stations and the default shape, it's
+  within half a degree.
+- The notebook has the survey of the fold that was asked for, and neither output replaces the other.
+- The drawing has the notebook's poles, and its girdle, axes and symbols agree with its legend, as a
+  separate program checks. Its grid and its compass letters are where they belong.
