@@ -126,6 +126,13 @@ test "the notebook can't overwrite the stereonet on a disk that ignores case" wi
   })
 }
 
+test "a folder isn't mistaken for the notebook that's to go in it" with scenarios {
+  with_tool(() => {
+    refused = run_command("--notebook notes.txt --stereonet .")
+    expect refused.exit_code == 3 and refused.stderr.starts_with("outcrop: couldn't write \".\"")
+  })
+}
+
 test "the stereonet stays if the notebook can't be saved" with scenarios {
   with_tool(() => {
     expect run_command("--notebook absent/file").exit_code == 3

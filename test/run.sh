@@ -27,3 +27,7 @@ test "$code" -eq 2
 grep -q "need separate files" error.txt
 "$PROGRAM" --stations 30 --stereonet /dev/stdout | cat > both.txt
 cat stereonet.svg printed.txt | cmp - both.txt
+
+# Either output can go to a pipe by its descriptor, which is what a shell passes for >(command).
+"$PROGRAM" --stations 30 --notebook /dev/fd/3 3>&1 | cmp - printed.txt
+"$PROGRAM" --stations 30 --notebook saved.txt --stereonet /dev/fd/3 3>&1 | cmp - stereonet.svg
