@@ -2,7 +2,7 @@
 import codec
 import sha256
 import vectors { vec3 }
-import server/scenarios { CommandResult, read_file, run_command, start_command }
+import server/scenarios { CommandResult, read_file, run_command, start_command, write_file }
 
 fn with_tool(scene: fn()) { scenarios.run(main, autostart: false, scene) }
 
@@ -123,6 +123,15 @@ test "the notebook can't overwrite the stereonet on a disk that ignores case" wi
     refused = run_command("--notebook KEY --stereonet key")
     expect refused.exit_code == 2 and refused.stderr.contains("need separate files")
     expect read_file("key") is some(saved) and saved.starts_with("<svg")
+  })
+}
+
+test "a file that's named twice on a disk that ignores case is left as it was" with scenarios {
+  with_tool(() => {
+    scenarios.main_host().edit_disk(disk => { disk.ignores_case = true })
+    write_file("key", "last week's")
+    expect run_command("--notebook KEY --stereonet key").exit_code == 2
+    expect read_file("key") == "last week's"
   })
 }
 
