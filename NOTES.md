@@ -44,6 +44,6 @@
 - The range of the wavelength and the amplitude isn't from the spec. It keeps their ratio within
   what floats can resolve. An amplitude of 0 is refused, since a flat bed has no axis.
 - Only memory limits the number of stations.
-- The two outputs can't be the same file, even by redirecting the printed notebook. The stereonet is
-  saved first, and stays if the notebook then can't be written, or if its name turns out to be a
-  second one for the new stereonet.
+- Either output can go to a pipe. The two can't be the same file, even by a hard link or by
+  redirecting the printed notebook. The stereonet is saved first, and stays if the notebook then
+  can't be written, or if its name turns out to be a second one for the new stereonet.

@@ -48,6 +48,13 @@ fn Options.fold(self) -> Fold {
 // The ways that a run can fail, apart from its options and its files.
 type Failure = no_girdle | same_file
 
+// Returns true if both names lead to one file or pipe, which may not exist yet.
+fn is_one_place(first: Path, second: Path) -> Bool {
+  // Full paths are only compared as a last resort, since a pipe such as >(command) has none.
+  if io.exists(first) or io.exists(second) { return io.is_same_file(first, second) }
+  io.is_within(first, second) and io.is_within(second, first)
+}
+
 // Returns true if standard output is redirected to this file. Saving the file would then lose
 // what's printed, which can't happen with a pipe or a terminal.
 fn is_printing_to(path: Path) -> Bool {
@@ -63,7 +70,7 @@ fn run(options: Options) uses files, Stdout {
 
   notebook_path = options.notebook?.path()
   stereonet_path = options.stereonet?.path() else "stereonet.svg"
-  if notebook_path is some(path) and io.is_within(path, stereonet_path) { fail Failure.same_file }
+  if notebook_path is some(path) and is_one_place(path, stereonet_path) { fail Failure.same_file }
   if notebook_path is none and is_printing_to(stereonet_path) { fail Failure.same_file }
 
   fold = options.fold()
@@ -75,9 +82,7 @@ fn run(options: Options) uses files, Stdout {
   io.save_or_print(stereonet_path, add => add(stereonet.draw(fold, options.seed, readings, fitted)))
 
   // Some second names for a file, such as a link to it, only show once the file exists.
-  if notebook_path is some(path) and io.is_same_file(path, stereonet_path) {
-    fail Failure.same_file
-  }
+  if notebook_path is some(path) and is_one_place(path, stereonet_path) { fail Failure.same_file }
 
   io.save_or_print(notebook_path, add => add(notebook.write(stations, fold.wavelength)))
 }
