@@ -101,6 +101,18 @@ def check_symbols():
     }
 
 
+def text_width(text, font_size):
+    """Is a little more than the width in DejaVu Sans, which is among the widest sans-serifs."""
+    ems = {**dict.fromkeys(" .,:il", 0.34), **dict.fromkeys("tfr-", 0.42), "m": 1, "w": 0.82, "W": 1}
+    return font_size * sum(ems.get(each, 0.8 if each.isupper() else 0.64) for each in text)
+
+
+def check_settings_fit():
+    svg = ElementTree.parse("stereonet.svg").getroot()
+    settings = svg.find(".//*[@id='legend']")[-1]
+    assert text_width(settings.text, float(settings.get("font-size"))) <= float(svg.get("width"))
+
+
 def check(count, arguments):
     command = [os.environ["PROGRAM"], "--stations", str(count), *arguments.split()]
     rows = subprocess.check_output(command, text=True).splitlines()[5:]
@@ -150,3 +162,7 @@ check(300, "--trend 359 --plunge 90 --roughness 0")
 check(300, "--trend 200 --plunge 65 --wavelength 0.4 --amplitude 0.05 --roughness 20")
 check(300, "--wavelength 0.001 --amplitude 1000000 --seed 18446744073709551615")
 check(200_000, "--trend 285 --plunge 12 --roughness 15")
+
+# A script that works out its settings passes them with all of their digits.
+check(50, f"--wavelength {100 / 3} --amplitude {20 / 3} --roughness {22 / 3} --seed {2**64 - 1}")
+check_settings_fit()
