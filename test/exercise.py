@@ -2,8 +2,10 @@
 """Works each exercise from the built program's notebook, as a student would, and checks that the
 stereonet agrees. It shares no code with the program."""
 import os
+import random
 import re
 import subprocess
+from itertools import combinations
 from math import acos, atan2, cos, degrees, dist, hypot, radians, sin, sqrt
 from xml.etree import ElementTree
 
@@ -103,14 +105,37 @@ def check_symbols():
 
 def text_width(text, font_size):
     """Is a little more than the width in DejaVu Sans, which is among the widest sans-serifs."""
-    ems = {**dict.fromkeys(" .,:il", 0.34), **dict.fromkeys("tfr-", 0.42), "m": 1, "w": 0.82, "W": 1}
+    groups = {" .,:il": 0.34, "tfr-": 0.42, "mwMW": 1}
+    ems = {each: width for group, width in groups.items() for each in group}
     return font_size * sum(ems.get(each, 0.8 if each.isupper() else 0.64) for each in text)
 
 
-def check_settings_fit():
-    svg = ElementTree.parse("stereonet.svg").getroot()
-    settings = svg.find(".//*[@id='legend']")[-1]
-    assert text_width(settings.text, float(settings.get("font-size"))) <= float(svg.get("width"))
+def text_boxes(element, style, x=0, y=0):
+    """Yields each piece of text, with the left, top, right and bottom of the room that it takes."""
+    style = {**style, **element.attrib}
+    if shift := element.get("transform"):
+        right, down = map(float, re.fullmatch(r"translate\((\S+) (\S+)\)", shift).groups())
+        x, y = x + right, y + down
+    if element.tag.endswith("}text"):
+        size = float(style["font-size"])
+        width = text_width(element.text, size)
+        share = {"start": 0, "middle": 0.5, "end": 1}[style.get("text-anchor", "start")]
+        left, baseline = x + float(element.get("x", 0)) - share * width, y + float(element.get("y"))
+        assert size >= 8, element.text
+        yield element.text, (left, baseline - 0.8 * size, left + width, baseline + 0.25 * size)
+    for child in element:
+        yield from text_boxes(child, style, x, y)
+
+
+def check_text(svg):
+    """All of the text can be read: it's on the page, not too small, and clear of other text."""
+    left, top, width, height = map(float, svg.get("viewBox").split())
+    boxes = list(text_boxes(svg, {}))
+    for text, box in boxes:
+        assert left <= box[0] and box[2] <= left + width, text
+        assert top <= box[1] and box[3] <= top + height, text
+    for (first, a), (second, b) in combinations(boxes, 2):
+        assert a[2] <= b[0] or b[2] <= a[0] or a[3] <= b[1] or b[3] <= a[1], (first, second)
 
 
 def check(count, arguments):
@@ -120,6 +145,7 @@ def check(count, arguments):
     dots = svg.find(".//*[@id='poles']")
     radius = float(svg.find(".//*[@id='primitive']").get("r"))
     assert len(rows) == len(dots) == count
+    check_text(svg)
 
     poles = []
     for row, marker in zip(rows, dots):
@@ -165,4 +191,18 @@ check(200_000, "--trend 285 --plunge 12 --roughness 15")
 
 # A script that works out its settings passes them with all of their digits.
 check(50, f"--wavelength {100 / 3} --amplitude {20 / 3} --roughness {22 / 3} --seed {2**64 - 1}")
-check_settings_fit()
+
+# These are the longest that the settings can be, and then settings of every length.
+small, tiny = 0.0012345678901234567, 0.0000012345678901234567
+check(50, f"--wavelength {small} --amplitude {small} --roughness {tiny} --seed {2**64 - 1}")
+draw = random.Random(1)
+for _ in range(100):
+    wavelength = 10 ** draw.uniform(-2, 5)
+    numbers = {
+        "wavelength": wavelength,
+        "amplitude": wavelength * draw.uniform(0.1, 1),
+        "roughness": 10 ** draw.uniform(-7, 1.5),
+    }
+    shape = " ".join(f"--{name} {value:.{draw.randint(1, 17)}g}" for name, value in numbers.items())
+    axis = f"--trend {draw.randint(0, 359)} --plunge {draw.randint(0, 90)}"
+    check(50, f"{axis} {shape} --seed {draw.getrandbits(draw.randint(1, 64))}")
