@@ -40,6 +40,7 @@
   vertical bed may have either of its two strikes, and a level recovered axis either of its trends.
 - An overturned bed is recorded like any other, with no mark for its way up.
 - A level axis is marked at both ends on the stereonet.
+- The stereonet gives the settings and the seed in full, in smaller type if they're long.
 - Positions are given to a thousandth of a wavelength or better.
 - The range of the wavelength and the amplitude isn't from the spec. It keeps their ratio within
   what floats can resolve. An amplitude of 0 is refused, since a flat bed has no axis.

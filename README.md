@@ -80,6 +80,8 @@ Only tested:
 - A smooth fold gives back its axis within the bound in rule 5 of NOTES.md, for amplitudes from
   0.001 to 100 wavelengths, and 2 to 200 stations. With 200 stations and the default shape, it's
   within half a degree.
-- The notebook has the survey of the fold that was asked for, and neither output replaces the other.
+- The notebook has the survey of the fold that was asked for. Each output reaches its own file or
+  pipe, and neither replaces the other.
 - The drawing has the notebook's poles, and its girdle, axes and symbols agree with its legend, as a
-  separate program checks. Its grid and its compass letters are where they belong.
+  separate program checks. Its grid and its compass letters are where they belong. Its text fits on
+  the page, going by estimated widths for a wide font.

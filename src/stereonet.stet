@@ -10,6 +10,10 @@ import ./surface { Fold }
 const units_per_pixel = 100.0
 const net_radius = F64(radius) / units_per_pixel
 
+// The width of the page inside its margins, and of a digit in a wide font whose size is 1.
+const text_room = 740.0
+const digit_width = 0.64
+
 const pole_color = "#22303c"
 const true_color = "#0072b2"
 const fitted_color = "#d55e00"
@@ -127,8 +131,18 @@ fn legend(fold: Fold, seed: u64, pole_count: Int, fitted: Girdle) -> Html {
     {legend_entry(30, 370, true_marker(symbol), "True axis: {fold.axis}")}
     {legend_entry(30, 400, recovered_marker(symbol), "Recovered axis: {fitted.axis}")}
     <text y="438" text-anchor="middle">The two axes are {apart}° apart.</text>
-    <text y="462" text-anchor="middle" font-size="13" fill="#5b6770">Wavelength {fold.wavelength} m, amplitude {fold.amplitude} m, roughness {fold.roughness}°, seed {seed}</text>
+    {settings_line(fold, seed)}
     </g>
+    """
+}
+
+// Every digit is needed to make the exercise again, so a long line is made smaller to fit the page.
+fn settings_line(fold: Fold, seed: u64) -> Html {
+  shape = "Wavelength {fold.wavelength} m, amplitude {fold.amplitude} m"
+  settings = "{shape}, roughness {fold.roughness}°, seed {seed}"
+  font_size = min(13.0, (text_room / (F64(settings.char_count()) * digit_width)).floor())
+  """
+    <text y="462" text-anchor="middle" font-size="{font_size}" fill="#5b6770">{settings}</text>
     """
 }
 
