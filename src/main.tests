@@ -106,6 +106,13 @@ test "readings with no girdle are refused, and nothing is written" with scenario
   })
 }
 
+test "a fold that's too tight for a girdle isn't told to grow" with scenarios {
+  with_tool(() => {
+    refused = run_command("--amplitude 1000000 --roughness 0")
+    expect refused.exit_code == 1 and not refused.stderr.contains("larger amplitude")
+  })
+}
+
 test "one output can't overwrite the other" with scenarios {
   with_tool(() => {
     for arguments in ["--notebook stereonet.svg", "--notebook a --stereonet ./a"] {
