@@ -113,6 +113,46 @@ test "a fold that's too tight for a girdle isn't told to grow" with scenarios {
   })
 }
 
+fn Options.arguments(self) -> Text {
+  shape = "--wavelength {@wavelength} --amplitude {@amplitude} --roughness {@roughness}"
+  "--trend {@trend} --plunge {@plunge} {shape} --stations {@stations} --seed {@seed}"
+}
+
+// Does all that a message suggests, as a teacher would.
+fn Options.follow(edit self, message: Str) {
+  advice = message.trim().cut_text(" Try ").1 else panic("the message has no advice")
+  for suggestion in advice.replace(" or ", ", ").split_text(", ") {
+    match suggestion {
+      "more stations" => @stations += 50
+      "less roughness" => @roughness /= 2.0
+      "a larger amplitude" => @amplitude = min(@amplitude * 1000.0, 1e6)
+      "an amplitude nearer the wavelength" => @amplitude = @wavelength
+      else => panic("this test doesn't know how to try {suggestion}")
+    }
+  }
+}
+
+test "the advice for readings with no girdle leads to an exercise" (axis: Line, seed: u64)
+    with scenarios {
+  var options = Options {
+    trend: axis.trend,
+    plunge: axis.plunge,
+    amplitude: each(0.001, 20.0, 1e6),
+    roughness: each(0.0, 89.9999),
+    stations: each(2, 10),
+    seed,
+    notebook: none,
+    stereonet: none,
+  }
+
+  with_tool(() => {
+    first = run_command(options.arguments())
+    if first.exit_code == 0 { return }
+    options.follow(first.stderr)
+    expect run_command(options.arguments()).exit_code == 0
+  })
+}
+
 test "one output can't overwrite the other" with scenarios {
   with_tool(() => {
     for arguments in ["--notebook stereonet.svg", "--notebook a --stereonet ./a"] {
