@@ -93,7 +93,7 @@ fn main() -> u8 {
     return match e {
       Failure(:no_girdle) => io.report(
         1,
-        "outcrop: these readings have no single best girdle. Try more stations or a larger amplitude",
+        "outcrop: these readings have no single best girdle. Try more stations, less roughness or an amplitude nearer the wavelength",
       )
       Failure(:same_file) =>
         cli.report(cli.invalid("outcrop", "the notebook and the stereonet need separate files"))

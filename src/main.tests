@@ -99,7 +99,7 @@ test "readings with no girdle are refused, and nothing is written" with scenario
   with_tool(() => {
     expect run_command("--amplitude 0.001 --roughness 0 --notebook notes.txt") == CommandResult {
       exit_code: 1,
-      stderr: "outcrop: these readings have no single best girdle. Try more stations or a larger amplitude\n",
+      stderr: "outcrop: these readings have no single best girdle. Try more stations, less roughness or an amplitude nearer the wavelength\n",
     }
 
     expect read_file("notes.txt") is none and read_file("stereonet.svg") is none
@@ -125,7 +125,6 @@ fn Options.follow(edit self, message: Str) {
     match suggestion {
       "more stations" => @stations += 50
       "less roughness" => @roughness /= 2.0
-      "a larger amplitude" => @amplitude = min(@amplitude * 1000.0, 1e6)
       "an amplitude nearer the wavelength" => @amplitude = @wavelength
       else => panic("this test doesn't know how to try {suggestion}")
     }
