@@ -57,9 +57,10 @@ Proved:
   them, and that the girdle fits the poles, are only tested.
 - The number of decimal places that's chosen for a wavelength resolves a thousandth of it. That the
   notebook uses that number is only tested.
-- No notebook or stereonet is saved or printed unless the fit found a girdle.
+- No notebook or stereonet is saved or printed unless the fit found a girdle. That the fit was given
+  this exercise's readings is only tested.
 
-Checked by the compiler: making an exercise can't use the clock or unseeded random numbers, and the
+Checked by the compiler: the command can't use the clock or unseeded random numbers, and the
 survey, the fit, the notebook's text and the drawing depend on nothing but their arguments.
 
 Checked at run time, since the prover can't follow trigonometry. A failure would stop the command:

@@ -87,7 +87,11 @@ fn run(options: Options) uses files, Stdout {
   io.save_or_print(notebook_path, add => add(notebook.write(stations, fold.wavelength)))
 }
 
-fn main() -> u8 {
+fn main() -> u8 uses files, Stdout, settings, Console, Log, Exit.quit {
+  // Apart from help and error messages, all output is `run`'s, so its claims cover the command.
+  claim never uses files except [run]
+  claim never uses Stdout except [run, cli.read, cli.report]
+
   options = cli.read<Options>("outcrop") catch e { return cli.report(e) }
   run(options) catch e {
     return match e {
