@@ -74,7 +74,8 @@ Only tested:
 - A smooth fold is a cosine wave of the size and about the axis that were asked for, over the whole
   range of sizes. Scaling a rough fold keeps its readings.
 - The readings are those of the rough surface that the seed chooses, to the nearest degree. The
-  bumps' slopes are checked for amplitudes from 0.01 to 1.5 wavelengths, and a roughness up to 30°.
+  surface's tilt is checked for amplitudes from 0.01 to 1.5 wavelengths, and a roughness up to 30°.
+  The bumps' own slopes are checked to 0.1°, up to ten million wavelengths and a roughness of 80°.
 - Six exercises, including the two above, keep the notebooks that they have today. All but the first
   above are checked for their recovered axes too.
 - The girdle is the least-squares fit to the notebook's readings, to the nearest degree.

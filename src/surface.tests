@@ -56,6 +56,23 @@ test "the normal is that of a tiny patch of the rough surface" (axis: Line, seed
   expect space.angle_between(across.cross(along), surface.spot(x, y).normal).to_degrees() < 0.01
 }
 
+// A tall fold samples the noise far from its origin, where floats are coarser. The slope is
+// compared with a fourth-order difference, over steps that are long enough not to mind.
+test "the bumps' slopes hold up on a fold of up to ten million wavelengths" (seed: u64) {
+  height = each(1.0, 1e3, 1e7)
+  surface = Surface.new(fold_about(northward, roughness: each(5.0, 30.0, 80.0)), seed)
+  var rng = random.new(seed)
+  point = vec3(rng.float(), rng.float(), height * rng.float())
+  direction = each(vec3(0.0, 1.0, 0.0), vec3(0.0, 0.0, 1.0))
+  step = 1.0 / 4096.0
+  rises = [step, 2.0 * step].map(distance => {
+    surface.bump(point + direction * distance) - surface.bump(point - direction * distance)
+  })
+
+  slope = (8.0 * rises[0] - rises[1]) / (12.0 * step)
+  expect (surface.bump_slope(point, direction).atan() - slope.atan()).to_degrees().abs() < 0.1
+}
+
 // Returns the angle whose tangent is the root mean square of the tangents of the bumps' tilts.
 fn typical_tilt(amplitude: Meters, roughness: Roughness) -> F64 {
   var rng = random.new(1), total = 0.0
