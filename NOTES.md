@@ -6,13 +6,27 @@
   `--amplitude 1 --plunge 12 --seed 10` comes back 3.9° off, and with `--amplitude 10000 --seed 3`,
   plunges of 0 and 33 give the same readings. The command still makes such an exercise, and the
   stereonet says how far apart the axes are. It could warn or refuse instead.
+- **Should the roughness stop well short of 90°?** `--roughness 70` gives an axis that's 88° off,
+  even from 100,000 stations. And where a bump is taller than a hinge's radius, the layer passes
+  through itself, as no real bed does. With `--amplitude 100 --roughness 30`, about one station in
+  600 is tilted by over 90° there. Such exercises are still made. Refusing them, or flattening the
+  bumps at hinges, would take away or change exercises that can be made today.
+- **Should a run that can't write its notebook keep the old stereonet?** Today it's replaced first,
+  so after that failure or a kill, an old notebook can be left beside a new answer key, and the old
+  key's settings are gone. Saving the notebook first would keep them, but a notebook that's piped
+  to `head` could then end the run with no key.
+- **Should the amplitude be limited to ten million wavelengths?** Beyond that, floats blur the bumps,
+  and rule 5's readings drift from the surface's. At the very limit, a wavelength of a millimeter
+  and an amplitude of 1000 km, that's up to 0.4° with a roughness of 30°, and 3° with 80°.
+- **Should the number of stations have a limit?** The spec gives none, so only memory does.
 - **Should the notebook show the answer?** The spec doesn't say. It leaves out the fold's settings
   and both axes, so that it can be handed to students as it is. The stereonet is the answer key.
 - **Are angles other than strikes whole degrees too?** Here they are: dips, and the trend and plunge
   of both axes. The girdle's strike has to be whole, and the recovered axis has to be perpendicular
   to the girdle, so the two are rounded together, by 0.71° at most.
 - **What if the poles fix no girdle,** as when every station reads the same? Such an exercise has no
-  answer to recover, so the command says so and writes nothing.
+  answer to recover, so the command says so and writes nothing. A near tie counts too, as when one
+  reading in a million differs from the rest by a degree of strike, at a dip of 1°.
 
 ## Rules that must always hold
 1. Every strike is a whole number from 0 to 359, and every dip is from 0 to 90.
@@ -34,7 +48,8 @@
   axis and two along it, with a crest through its middle, and stations are spread evenly over that
   square.
 - The bumps are a quarter of a wavelength apart and finer, so a fold that's scaled up gives the same
-  readings. The tangent of the roughness is their root-mean-square slope.
+  readings. The tangent of the roughness is their root-mean-square slope on a flat bed. At a tight
+  hinge, they can tilt the bedding much further.
 - Asking for more stations keeps the earlier ones.
 - A level bed is written as strike 000, dip 00, and a vertical recovered axis has trend 000. A
   vertical bed may have either of its two strikes, and a level recovered axis either of its trends.
@@ -43,8 +58,7 @@
 - The stereonet gives the settings and the seed in full, in smaller type if they're long.
 - Positions are given to a thousandth of a wavelength or better.
 - The range of the wavelength and the amplitude isn't from the spec. It keeps their ratio within
-  what floats can resolve. An amplitude of 0 is refused, since a flat bed has no axis.
-- Only memory limits the number of stations.
+  what the noise accepts. An amplitude of 0 is refused, since a flat bed has no axis.
 - Either output can go to a pipe. The two can't be the same file, even by a hard link or by
   redirecting the printed notebook. The stereonet is saved first, and stays if the notebook then
   can't be written, or if its name turns out to be a second one for the new stereonet.

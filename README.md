@@ -38,11 +38,13 @@ This saves both, for a fold of your own:
 | `--stereonet` | stereonet.svg | Where to save the stereonet |
 
 Files that are already there are replaced. The exit code is 1 if the readings have no single best
-girdle, 2 for a wrong option, and 3 if a file can't be written.
+girdle, 2 for a wrong option, 3 if a file can't be written, 102 if the stations don't fit in memory,
+and 141 if what's printed is cut short, as by `head`.
 
 A very gentle or very tight fold gives a cluster of poles and not a girdle, so its recovered axis
 can be far off, as in the field. That's so even with no roughness, since the readings are whole
-degrees. The stereonet says how far apart the two axes are.
+degrees. A roughness much over 60° hides the fold altogether. The stereonet says how far apart the
+two axes are.
 
 ## What's proved, and what's tested
 
