@@ -188,10 +188,30 @@ test "a folder isn't mistaken for the notebook that's to go in it" with scenario
   })
 }
 
-test "the stereonet stays if the notebook can't be saved" with scenarios {
+test "the old key is kept if the notebook's folder is missing" with scenarios {
   with_tool(() => {
-    expect run_command("--notebook absent/file").exit_code == 3
-    expect saved_stereonet().ends_with("</svg>\n")
+    write_file("key.svg", "the old key\n")
+    write_file("notes.txt", "the old notebook\n")
+    expect run_command("--seed 2 --notebook missing/notes.txt --stereonet key.svg")
+      == CommandResult {
+        exit_code: 3,
+        stderr: "outcrop: couldn't write \"missing/notes.txt\": no such file or folder\n",
+      }
+
+    expect read_file("key.svg") == "the old key\n"
+      and read_file("notes.txt") == "the old notebook\n"
+  })
+}
+
+test "no key is left if a folder is in the notebook's place" with scenarios {
+  with_tool(() => {
+    write_file("class/list.txt", "names\n")
+    expect run_command("--seed 2 --notebook class --stereonet new.svg") == CommandResult {
+      exit_code: 3,
+      stderr: "outcrop: couldn't write \"class\": it's a folder\n",
+    }
+
+    expect read_file("new.svg") is none and read_file("class/list.txt") == "names\n"
   })
 }
 
