@@ -1,8 +1,11 @@
 // These tests run the real main on a simulated machine.
 import codec
+import file_details
 import sha256
 import vectors { vec3 }
-import server/scenarios { CommandResult, read_file, run_command, start_command, write_file }
+import server/scenarios {
+  CommandResult, main_host, read_file, run_command, start_command, write_file,
+}
 
 fn with_tool(scene: fn()) { scenarios.run(main, autostart: false, scene) }
 
@@ -165,16 +168,16 @@ test "one output can't overwrite the other" with scenarios {
 
 test "the notebook can't overwrite the stereonet on a disk that ignores case" with scenarios {
   with_tool(() => {
-    scenarios.main_host().edit_disk(disk => { disk.ignores_case = true })
+    main_host().edit_disk(disk => { disk.ignores_case = true })
     refused = run_command("--notebook KEY --stereonet key")
     expect refused.exit_code == 2 and refused.stderr.contains("need separate files")
-    expect read_file("key") is some(saved) and saved.starts_with("<svg")
+    expect read_file("key") is none and read_file("KEY") is none
   })
 }
 
 test "a file that's named twice on a disk that ignores case is left as it was" with scenarios {
   with_tool(() => {
-    scenarios.main_host().edit_disk(disk => { disk.ignores_case = true })
+    main_host().edit_disk(disk => { disk.ignores_case = true })
     write_file("key", "last week's")
     expect run_command("--notebook KEY --stereonet key").exit_code == 2
     expect read_file("key") == "last week's"
@@ -215,6 +218,109 @@ test "no key is left if a folder is in the notebook's place" with scenarios {
   })
 }
 
+// What an output's name leads to before a run.
+type Place =
+  | new_file
+  | old_file
+  | link_to_new_file
+  | link_to_old_file
+  | missing_folder
+  | link_to_missing_folder
+  | folder
+  | file_as_folder
+  | read_only_file
+  | read_only_folder
+
+fn Place.is_writable(self) -> Bool {
+  self is :new_file | :old_file | :link_to_new_file | :link_to_old_file
+}
+
+// Sets the place up in a folder of its own, and returns the name to give the command.
+fn Place.make(self, folder: Path) -> Text {
+  main_host().run_function(() => {
+    io.make_folders(folder)
+    io.save("{folder}/old", "last week's")
+    match self {
+      :link_to_new_file => file_details.make_symlink("new", "{folder}/link")
+      :link_to_old_file => file_details.make_symlink("old", "{folder}/link")
+      :link_to_missing_folder => file_details.make_symlink("absent/new", "{folder}/link")
+      :read_only_file => file_details.chmod("{folder}/old", 0o444)
+      :read_only_folder => file_details.chmod(folder, 0o555)
+      else => {}
+    }
+  })
+
+  match self {
+    :new_file | :read_only_folder => "{folder}/new"
+    :old_file | :read_only_file => "{folder}/old"
+    :link_to_new_file | :link_to_old_file | :link_to_missing_folder => "{folder}/link"
+    :missing_folder => "{folder}/absent/new"
+    :folder => "{folder}"
+    :file_as_folder => "{folder}/old/new"
+  }
+}
+
+// This includes hidden files.
+fn all_files() -> Map<Text, List<u8>> { main_host().edit_disk(disk => disk.files) }
+
+// Runs the command, and expects it to write both files and no others, or else to change nothing.
+fn run_all_or_nothing(stations: Int, notes: Str, key: Str) -> CommandResult {
+  before = all_files()
+  outcome = run_command("--stations {stations} --notebook {notes} --stereonet {key}")
+  after = all_files()
+  changed = after.filter_map((name, now) => if before.get(name) == now { none } else { copy now })
+  expect before.all((name, _) => after.has(name))
+  expect changed.size == if outcome.exit_code == 0 { 2 } else { 0 }
+  if outcome.exit_code == 0 {
+    expect changed.any(file => file.starts_with("<svg") and file.ends_with("</svg>\n"))
+    expect changed.any(
+      file => file.starts_with("FIELD") and file.count(c => c == '\n') == 5 + stations
+    )
+  }
+
+  outcome
+}
+
+test "wherever the two files go, both are written or neither" with scenarios {
+  (notes_place, key_place) = (each(Place.all), each(Place.all))
+  with_tool(() => {
+    (notes, key) = (notes_place.make("a"), key_place.make("b"))
+    outcome = run_all_or_nothing(3, notes, key)
+    expect outcome.exit_code
+      == if notes_place.is_writable() and key_place.is_writable() { 0 } else { 3 }
+    if outcome.exit_code == 3 {
+      expect outcome.stderr.contains(
+        "couldn't write \"{if key_place.is_writable() { notes } else { key }}"
+      )
+    }
+  })
+}
+
+test "whenever the disk fills up, both files are written or neither" with scenarios {
+  place = each(Place.new_file, :old_file)
+  stations = each(3, 2000)  // The longer outputs don't fit in a buffer.
+  with_tool(() => {
+    printed = run_command("--stations {stations}").stdout
+    (notes_size, key_size) = (printed.size, saved_stereonet().size)
+    room = each(0, notes_size, key_size, notes_size + key_size) + each(-1, 0, 1)
+    (notes, key) = (place.make("a"), place.make("b"))
+    main_host().edit_disk(disk => { disk.free_bytes = max(room, 0) })
+    outcome = run_all_or_nothing(stations, notes, key)
+    expect outcome.exit_code == if room >= notes_size + key_size { 0 } else { 3 }
+  })
+}
+
+test "two names for one new file are refused, and neither is left" with scenarios {
+  (notes, key) =
+    each(("a/new", "a/link"), ("a/link", "a/new"), ("a/link", "a/LINK"), ("a/NEW", "a/new"))
+  with_tool(() => {
+    main_host().edit_disk(disk => { disk.ignores_case = true })
+    _ = Place.link_to_new_file.make("a")
+    refused = run_all_or_nothing(3, notes, key)
+    expect refused.exit_code == 2 and refused.stderr.contains("need separate files")
+  })
+}
+
 test "a file that can't be saved is reported" with scenarios {
   with_tool(() => {
     for option in ["--notebook", "--stereonet"] {
@@ -226,11 +332,12 @@ test "a file that can't be saved is reported" with scenarios {
   })
 }
 
-test "a reader that goes away ends the tool with 141" with scenarios {
+test "a reader that goes away ends the tool with 141, and still leaves a key" with scenarios {
   with_tool(() => {
     process = start_command("")
     process.close_output()
     expect process.wait_for_exit(1m) == 141
+    expect saved_stereonet().ends_with("</svg>\n")
   })
 }
 

@@ -1,6 +1,6 @@
 #!/usr/bin/env python3
 """Sends the notebook and the stereonet to every pair of kinds of place. Different places each get
-their own output, and one place is refused under any two of its names."""
+their own output, one place is refused under any two of its names, and a refusal changes no file."""
 import os
 import subprocess
 from contextlib import ExitStack
@@ -62,6 +62,11 @@ class Place:
             return b""
 
 
+def all_files():
+    """This includes hidden files."""
+    return {path.name: path.read_bytes() for path in Path().iterdir() if path.is_file()}
+
+
 def run(notebook, notebook_way, stereonet, stereonet_way):
     names = ["--notebook", notebook.name(notebook_way)]
     names += ["--stereonet", stereonet.name(stereonet_way)]
@@ -71,23 +76,27 @@ def run(notebook, notebook_way, stereonet, stereonet_way):
 
 def works_apart(notebook_kind, notebook_way, stereonet_kind, stereonet_way, cleanup):
     notebook, stereonet = Place(notebook_kind, "a", cleanup), Place(stereonet_kind, "b", cleanup)
+    notebook.name(notebook_way), stereonet.name(stereonet_way)  # This makes any links.
+    before = all_files()
     result = run(notebook, notebook_way, stereonet, stereonet_way)
     for place in stereonet, notebook:
         if place.kind in UNWRITABLE:
-            return result.returncode == 3 and f'write "{place.path}"' in result.stderr.decode()
+            # A stereonet that's sent to a descriptor goes first, and can't be taken back.
+            if (stereonet.kind, stereonet_way) == ("open file", "descriptor"):
+                before["b"] = STEREONET
+            is_named = f'write "{place.path}"' in result.stderr.decode()
+            return result.returncode == 3 and is_named and all_files() == before
     written = notebook.contents(notebook_way), stereonet.contents(stereonet_way)
     return result.returncode == 0 and written == (NOTEBOOK, STEREONET)
 
 
 def is_refused(kind, notebook_way, stereonet_way, cleanup):
     place = Place(kind, "a", cleanup)
-    before = place.contents()
+    place.name(notebook_way), place.name(stereonet_way)  # This makes any links.
+    before = place.contents(), all_files()
     result = run(place, notebook_way, place, stereonet_way)
-
-    # A link may only show itself as a second name once the stereonet has been saved.
-    is_late = kind == "new file" and "link" in (notebook_way, stereonet_way)
-    allowed = [before, STEREONET] if is_late else [before]
-    return result.returncode == 2 and b"separate" in result.stderr and place.contents() in allowed
+    after = place.contents(), all_files()
+    return result.returncode == 2 and b"separate" in result.stderr and after == before
 
 
 places = [(kind, way) for kind, ways in {**WRITABLE, **UNWRITABLE}.items() for way in ways]

@@ -16,8 +16,8 @@ for outputs in "--notebook link --stereonet key.svg" "--notebook key.svg --stere
   "$PROGRAM" $outputs 2> error.txt || code=$?
   test "$code" -eq 2
   grep -q "need separate files" error.txt
-  grep -q "^<svg" key.svg
-  rm key.svg
+  test ! -e key.svg
+  test -L link
 done
 
 # A printed notebook isn't lost by being redirected to the stereonet's file. A pipe can take both.
@@ -31,3 +31,11 @@ cat stereonet.svg printed.txt | cmp - both.txt
 # Either output can go to a pipe by its descriptor, which is what a shell passes for >(command).
 "$PROGRAM" --stations 30 --notebook /dev/fd/3 3>&1 | cmp - printed.txt
 "$PROGRAM" --stations 30 --notebook saved.txt --stereonet /dev/fd/3 3>&1 | cmp - stereonet.svg
+
+# A piped notebook comes after the stereonet is saved, so a reader that stops early leaves a key.
+for notebook in "" "--notebook /dev/stdout" "--notebook /dev/fd/3"; do
+  rm -f key.svg
+  "$PROGRAM" --stations 20000 --stereonet key.svg $notebook 3>&1 2> error.txt | head -n 1 > first.txt
+  grep -q "FIELD NOTEBOOK" first.txt
+  tail -n 1 key.svg | grep -q "</svg>"
+done
