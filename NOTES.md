@@ -11,10 +11,6 @@
   through itself, as no real bed does. With `--amplitude 100 --roughness 30`, about one station in
   600 is tilted by over 90° there. Such exercises are still made. Refusing them, or flattening the
   bumps at hinges, would take away or change exercises that can be made today.
-- **Should a run that can't write its notebook keep the old stereonet?** Today it's replaced first,
-  so after that failure or a kill, an old notebook can be left beside a new answer key, and the old
-  key's settings are gone. Saving the notebook first would keep them, but a notebook that's piped
-  to `head` could then end the run with no key.
 - **Should the amplitude be limited to ten million wavelengths?** Beyond that, floats blur the bumps,
   and rule 5's readings drift from the surface's. At the very limit, a wavelength of a millimeter
   and an amplitude of 1000 km, that's up to 0.4° with a roughness of 30°, and 3° with 80°.
@@ -42,6 +38,8 @@
    is the root-mean-square sine of the poles' angles from their middle, along that girdle. So poles
    that spread by 30° give the axis to 2.2°, and ones that spread by under 0.71° needn't fix it.
 6. The same settings and seed give me the same exercise again.
+7. A run that can't write one of my two files leaves both as they were, with no new or stray file.
+   README.md gives the exceptions, which are a kill and a failure at the very last step.
 
 ## Other rules
 - The fold is a cosine wave with a vertical axial plane. The outcrop is two wavelengths across the
@@ -60,5 +58,10 @@
 - The range of the wavelength and the amplitude isn't from the spec. It keeps their ratio within
   what the noise accepts. An amplitude of 0 is refused, since a flat bed has no axis.
 - Either output can go to a pipe. The two can't be the same file, even by a hard link or by
-  redirecting the printed notebook. The stereonet is saved first, and stays if the notebook then
-  can't be written, or if its name turns out to be a second one for the new stereonet.
+  redirecting the printed notebook. If two names only turn out to be one once the file has been
+  made, it's removed again.
+- A printed notebook, or one that goes to a pipe or a device, comes after the stereonet is saved,
+  which stays if the notebook then fails. A stereonet that goes to a pipe, a device or a descriptor
+  comes first too, and can't be taken back.
+- A notebook that's named by a descriptor of a file, as in `--notebook /dev/fd/3 3> notes.txt`, is
+  written in place. If that fails, the old stereonet is kept.

@@ -41,6 +41,12 @@ Files that are already there are replaced. The exit code is 1 if the readings ha
 girdle, 2 for a wrong option, 3 if a file can't be written, 102 if the stations don't fit in memory,
 and 141 if what's printed is cut short, as by `head`.
 
+If both outputs are ordinary files and one can't be written, both are left as they were. Both are
+written out under hidden names, and then the notebook takes its place, and last the stereonet. So a
+kill, a power cut or a failure at that very last step can still leave a new notebook beside the old
+stereonet. A kill or a power cut can also leave the hidden files. A notebook that's printed or piped
+comes after the stereonet is saved, so `head` still leaves you a key.
+
 A very gentle or very tight fold gives a cluster of poles and not a girdle, so its recovered axis
 can be far off, as in the field. That's so even with no roughness, since the readings are whole
 degrees. A roughness much over 60° hides the fold altogether. The stereonet says how far apart the
@@ -61,6 +67,9 @@ Proved:
   notebook uses that number is only tested.
 - No notebook or stereonet is saved or printed unless the fit found a girdle. That the fit was given
   this exercise's readings is only tested.
+- In the step that saves two files together, the notebook isn't touched until the stereonet's hidden
+  file has been synced. That two ordinary files take that step, and what's left after a failure, are
+  only tested.
 
 Checked by the compiler: the command can't use the clock or unseeded random numbers, and the
 survey, the fit, the notebook's text and the drawing depend on nothing but their arguments.
@@ -86,6 +95,9 @@ Only tested:
   within half a degree.
 - The notebook has the survey of the fold that was asked for. Each output reaches its own file or
   pipe, and neither replaces the other.
+- A missing folder, a folder in a file's place, no permission, a full disk or two names for one file
+  leaves both files as they were, and no stray one. After a kill or a failing disk, each file is
+  whole, and the stereonet is only new if the notebook is.
 - The drawing has the notebook's poles, and its girdle, axes and symbols agree with its legend, as a
   separate program checks. Its grid and its compass letters are where they belong. Its text fits on
   the page, going by estimated widths for a wide font.

@@ -4,6 +4,8 @@
 must only panic explicitly
 
 import cli
+import file_changes
+import file_details
 import io
 import ./girdle
 import ./notebook
@@ -61,11 +63,48 @@ fn is_printing_to(path: Path) -> Bool {
   io.is_same_file("/dev/stdout", path) and io.stat(path)?.kind == :file
 }
 
+// Returns true if a write to `path` replaces or creates an ordinary file, perhaps through a link.
+fn is_replaceable(path: Path) -> Bool {
+  // A link to a standard stream is denied here, and a descriptor such as /dev/fd/3 stays a link.
+  target = file_details.resolve_link(path) catch io.Error { reason: :denied | :invalid, .. } {
+    return false
+  }
+
+  io.stat_no_follow(target)?.kind is none | some(:file)
+}
+
+fn is_pipe_or_device(path: Path) -> Bool {
+  io.stat(path)?.kind is some(:pipe | :socket | :char_device)
+}
+
+// Saves both files, or leaves both as they were if either can't be written.
+fn save_both(key_path: Path, key: Str, notes_path: Path, notes: Str) {
+  // The notebook isn't touched until the key's draft is on the disk.
+  claim before io.save_or_print(_, _) { file_changes.Writer.sync returned _ }
+
+  // A file is only removed if it's the one that has just been saved under both names.
+  claim before io.remove(_, _) { io.save_or_print returned _ and is_one_place returned true }
+
+  // The key is written out under a hidden name, and only takes its own once this closure returns.
+  file_changes.save_by_writer(key_path, draft => {
+    draft.add(key)
+    draft.sync()  // Otherwise a full disk might only show after the notebook has been replaced.
+    io.save_or_print(notes_path, add => add(notes))
+
+    // Some second names for a file, such as a link to it, only show once the file exists.
+    if is_one_place(notes_path, key_path) {
+      io.remove(file_details.resolve_link(notes_path))
+      fail Failure.same_file
+    }
+  })
+}
+
 // With no clock and no unseeded random numbers, the same options give the same exercise.
-fn run(options: Options) uses files, Stdout {
+fn run(options: Options) uses files, file_details.resolve_link, Stdout {
   // Nothing is saved or printed unless the readings have a girdle.
   claim before io.save_or_print(_, _) { girdle.fit returned some(_) }
-  claim never uses files except [io.save_or_print, files.read]
+  claim before save_both(_, _, _, _) { girdle.fit returned some(_) }
+  claim never uses files except [io.save_or_print, save_both, files.read]
   claim never uses Stdout except [io.save_or_print]
 
   notebook_path = options.notebook?.path()
@@ -78,16 +117,21 @@ fn run(options: Options) uses files, Stdout {
   readings = stations.map(station => station.bedding)
   fitted = girdle.fit(readings) else fail Failure.no_girdle
 
-  // The stereonet goes first, so that it's saved even if the notebook is piped to `head`.
-  io.save_or_print(stereonet_path, add => add(stereonet.draw(fold, options.seed, readings, fitted)))
-
-  // Some second names for a file, such as a link to it, only show once the file exists.
-  if notebook_path is some(path) and is_one_place(path, stereonet_path) { fail Failure.same_file }
-
-  io.save_or_print(notebook_path, add => add(notebook.write(stations, fold.wavelength)))
+  // The notebook takes the most memory to make, so the drawing isn't held meanwhile.
+  notes = notebook.write(stations, fold.wavelength)
+  key = stereonet.draw(fold, options.seed, readings, fitted)
+  if notebook_path is some(path)
+      and is_replaceable(stereonet_path)
+      and not is_pipe_or_device(path) {
+    save_both(stereonet_path, key, path, notes)
+  } else {
+    // The stereonet goes first, so that it's saved even if the notebook is piped to `head`.
+    io.save_or_print(stereonet_path, add => add(key))
+    io.save_or_print(notebook_path, add => add(notes))
+  }
 }
 
-fn main() -> u8 uses files, Stdout, settings, Console, Log, Exit.quit {
+fn main() -> u8 uses files, file_details.resolve_link, Stdout, settings, Console, Log, Exit.quit {
   // Apart from help and error messages, all output is `run`'s, so its claims cover the command.
   claim never uses files except [run]
   claim never uses Stdout except [run, cli.read, cli.report]

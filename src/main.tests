@@ -288,11 +288,12 @@ test "wherever the two files go, both are written or neither" with scenarios {
     outcome = run_all_or_nothing(3, notes, key)
     expect outcome.exit_code
       == if notes_place.is_writable() and key_place.is_writable() { 0 } else { 3 }
-    if outcome.exit_code == 3 {
-      expect outcome.stderr.contains(
-        "couldn't write \"{if key_place.is_writable() { notes } else { key }}"
-      )
-    }
+    blamed = [(notes, notes_place), (key, key_place)].filter(((name, _)) => {
+      outcome.stderr.contains("couldn't write \"{name}")
+    })
+
+    expect blamed.size == if outcome.exit_code == 0 { 0 } else { 1 }
+    expect blamed.all(((_, place)) => not place.is_writable())
   })
 }
 
@@ -307,6 +308,18 @@ test "whenever the disk fills up, both files are written or neither" with scenar
     main_host().edit_disk(disk => { disk.free_bytes = max(room, 0) })
     outcome = run_all_or_nothing(stations, notes, key)
     expect outcome.exit_code == if room >= notes_size + key_size { 0 } else { 3 }
+  })
+}
+
+test "a kill or a failing disk leaves each file whole, and the old key until last" with scenarios {
+  with_tool(() => {
+    (notes, key) = (run_command("--stations 3").stdout, saved_stereonet())
+    write_file("notes.txt", "old")
+    write_file("key.svg", "old")
+    outcome = simulate(() => run_command("--stations 3 --notebook notes.txt --stereonet key.svg"))
+    left = (read_file("notes.txt") else "", read_file("key.svg") else "")
+    expect left == (notes, key) or outcome.exit_code != 0
+    expect left == ("old", "old") or left == (notes, "old") or left == (notes, key)
   })
 }
 
