@@ -85,6 +85,21 @@ test "a setting that's out of range is refused by name" with scenarios {
   })
 }
 
+test "an amplitude of over ten million wavelengths is refused, and nothing is written"
+    with scenarios {
+  with_tool(() => {
+    write_file("key.svg", "the old key\n")
+    write_file("notes.txt", "the old notebook\n")
+    before = all_files()
+    fold = "--wavelength 0.001 --amplitude 1000000 --roughness 80"
+    refused = run_command("{fold} --notebook notes.txt --stereonet key.svg")
+    expect refused.exit_code == 2 and refused.stdout == "" and all_files() == before
+    expect refused.stderr.contains("--amplitude") and refused.stderr.contains("10000000")
+    allowed = run_command("--wavelength 0.1 --amplitude 1000000 --notebook notes.txt")
+    expect allowed.exit_code == 0 and allowed.stdout == ""
+  })
+}
+
 test "the stereonet is saved in stereonet.svg, or where it's asked for" with scenarios {
   with_tool(() => {
     expect run_command("--trend 125 --plunge 30 --roughness 0 --stereonet key.svg").exit_code == 0
