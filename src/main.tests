@@ -100,6 +100,20 @@ test "an amplitude of over ten million wavelengths is refused, and nothing is wr
   })
 }
 
+// These are the digits of a wavelength from 0.001 to just under 0.1, after its decimal point.
+type Digits = Int where 1_000_000_000 <= it < 100_000_000_000
+
+test "exactly ten million wavelengths is allowed, and a hair more isn't" (digits: Digits)
+    with scenarios {
+  kept = digits - digits % each(1, 100_000, 1_000_000_000)  // Round numbers are tried too.
+  with_tool(() => {
+    fold = "--wavelength {kept}e-12 --amplitude {kept}"
+    expect run_command("{fold}e-5 --stations 10").exit_code == 0
+    refused = run_command("{fold}.0001e-5")
+    expect refused.exit_code == 2 and refused.stderr.contains("--amplitude")
+  })
+}
+
 test "the stereonet is saved in stereonet.svg, or where it's asked for" with scenarios {
   with_tool(() => {
     expect run_command("--trend 125 --plunge 30 --roughness 0 --stereonet key.svg").exit_code == 0

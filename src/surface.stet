@@ -8,8 +8,6 @@ import extra/perlin
 import extra/space
 import ./orientation { Line, Vector }
 
-// Much further apart than this, an amplitude and a wavelength would put the noise beyond what a
-// float can resolve.
 pub type Meters = F64 where 0.001 <= it <= 1_000_000.0, "must be from 0.001 to 1000000 meters"
 
 // The angle in degrees by which the bumps typically tilt the bedding. Its tangent is their
@@ -18,6 +16,13 @@ pub type Roughness = F64 where 0.0 <= it < 90.0, "must be at least 0 and less th
 
 // The amplitude is half of the height from a trough to a crest.
 pub data Fold { axis: Line, wavelength: Meters, amplitude: Meters, roughness: Roughness }
+  where is_low_enough(amplitude, wavelength)
+
+// A fold may be ten million wavelengths tall. Beyond that, floats blur its bumps.
+pub fn is_low_enough(amplitude: F64, wavelength: F64) -> Bool {
+  // This moves the decimal point, since 0.043 * 1e7 falls just short of 430000.
+  "{wavelength}e7".to_float() is some(limit) and amplitude <= limit
+}
 
 // A point on the surface, in meters, and a vector at right angles to the bedding there.
 pub data Spot { position: Vector, normal: Vector }

@@ -17,14 +17,10 @@ test "a smooth fold has the wavelength and the amplitude that were asked for" {
   expect is_at(surface.spot(1.0, 0.3), 100.0, 30.0, 20.0)
 }
 
-test "a smooth fold of any size is a cosine wave about its axis" (
-  axis: Line,
-  wavelength: Meters,
-  amplitude: Meters,
-  place: (i8, i8),
-) {
+test "a smooth fold of any size is a cosine wave about its axis" (fold: Fold, place: (i8, i8)) {
+  (axis, wavelength, amplitude) = (fold.axis, fold.wavelength, fold.amplitude)
   (across, along) = (F64(place.0) / 128.0, F64(place.1) / 128.0)
-  spot = Surface.new(Fold { axis, wavelength, amplitude, roughness: 0.0 }, 1).spot(across, along)
+  spot = Surface.new(Fold { ..fold, roughness: 0.0 }, 1).spot(across, along)
 
   // The axial plane is vertical, so the direction across the fold is level.
   right = Line { trend: (axis.trend + 90) % 360, plunge: 0 }.vector()
@@ -97,4 +93,13 @@ test "the seed chooses the bumps" {
   fold = fold_about(northward, roughness: 5.0)
   expect Surface.new(fold, 1).spot(0.1, 0.2) == Surface.new(fold, 1).spot(0.1, 0.2)
   expect Surface.new(fold, 1).spot(0.1, 0.2) != Surface.new(fold, 2).spot(0.1, 0.2)
+}
+
+test is_low_enough {
+  1e6, 0.1                        => true
+  430_000.0, 0.043                => true
+  430_000.0.nextafter(1e6), 0.043 => false
+  10_000.0, 0.001                 => true
+  10_000.0.nextafter(1e6), 0.001  => false
+  1e6, 1e6                        => true
 }

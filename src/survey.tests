@@ -70,10 +70,11 @@ test "a seed repeats its stations, and asking for more keeps the first ones" (
 }
 
 test "the most extreme settings can be measured" {
+  (wavelength, amplitude) = each((0.001, 0.001), (0.001, 1e4), (0.1, 1e6), (1e6, 0.001), (1e6, 1e6))
   fold = Fold {
     axis: Line { trend: 359, plunge: each(0, 90) },
-    wavelength: each(0.001, 1e6),
-    amplitude: each(0.001, 1e6),
+    wavelength,
+    amplitude,
     roughness: each(0.0, 90.0.nextafter(0.0)),
   }
 
