@@ -11,9 +11,6 @@
   through itself, as no real bed does. With `--amplitude 100 --roughness 30`, about one station in
   600 is tilted by over 90° there. Such exercises are still made. Refusing them, or flattening the
   bumps at hinges, would take away or change exercises that can be made today.
-- **Should the amplitude be limited to ten million wavelengths?** Beyond that, floats blur the bumps,
-  and rule 5's readings drift from the surface's. At the very limit, a wavelength of a millimeter
-  and an amplitude of 1000 km, that's up to 0.4° with a roughness of 30°, and 3° with 80°.
 - **Should the number of stations have a limit?** The spec gives none, so only memory does.
 - **Should the notebook show the answer?** The spec doesn't say. It leaves out the fold's settings
   and both axes, so that it can be handed to students as it is. The stereonet is the answer key.
@@ -55,8 +52,9 @@
 - A level axis is marked at both ends on the stereonet.
 - The stereonet gives the settings and the seed in full, in smaller type if they're long.
 - Positions are given to a thousandth of a wavelength or better.
-- The range of the wavelength and the amplitude isn't from the spec. It keeps their ratio within
-  what the noise accepts. An amplitude of 0 is refused, since a flat bed has no axis.
+- The range of the wavelength and the amplitude isn't from the spec. The amplitude's limit of ten
+  million wavelengths goes by the numbers as they're written, so 0.043 and 430000 are allowed.
+  An amplitude of 0 is refused, since a flat bed has no axis.
 - Either output can go to a pipe. The two can't be the same file, even by a hard link or by
   redirecting the printed notebook. If two names only turn out to be one once the file has been
   made, it's removed again.

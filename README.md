@@ -30,7 +30,7 @@ This saves both, for a fold of your own:
 | `--trend` | 40 | The axis's trend, in whole degrees from 0 to 359 |
 | `--plunge` | 20 | Its plunge, in whole degrees from 0 to 90 |
 | `--wavelength` | 100 | Meters from crest to crest, from 0.001 to 1000000 |
-| `--amplitude` | 20 | Half the height from trough to crest, in the same range |
+| `--amplitude` | 20 | Half the height from trough to crest, in the same range, and at most ten million wavelengths |
 | `--roughness` | 5 | Degrees by which bumps typically tilt the bedding, from 0 (smooth) to under 90 |
 | `--stations` | 50 | How many readings to take, at least 2. A million take about 2 s and 440 MB |
 | `--seed` | 1 | A whole number, 0 or more, that chooses the bumps and the stations |
@@ -63,6 +63,8 @@ Proved:
   and writing it into the SVG, are only tested.
 - The recovered axis's trend and plunge are perpendicular to the girdle's strike and dip. Drawing
   them, and that the girdle fits the poles, are only tested.
+- Every fold that's built has passed the check that it's at most ten million wavelengths tall. That
+  the check draws its line just there is only tested.
 - The number of decimal places that's chosen for a wavelength resolves a thousandth of it. That the
   notebook uses that number is only tested.
 - No notebook or stereonet is saved or printed unless the fit found a girdle. That the fit was given

@@ -11,7 +11,7 @@ import ./girdle
 import ./notebook
 import ./orientation { Azimuth, Inclination, Line }
 import ./stereonet
-import ./surface { Fold, Meters, Roughness }
+import ./surface { Fold, Meters, Roughness, is_low_enough }
 import ./survey
 
 // Measures strike and dip on a synthetic fold. Prints a field notebook, and saves a stereonet.
@@ -26,6 +26,8 @@ data Options {
   notebook: cli.File?,          // save the notebook here instead of printing it
   stereonet: cli.File?,         // save the SVG here instead of in stereonet.svg
 }
+  where is_low_enough(amplitude, wavelength),
+    "--amplitude must be at most ten million (10000000) wavelengths"
 
 Options is cli.Cli {
   trend as "--trend DEGREES",

@@ -186,7 +186,8 @@ check(300, "--trend 0 --plunge 0 --amplitude 60 --roughness 10")
 check(300, "--trend 70 --plunge 0 --roughness 0")
 check(300, "--trend 359 --plunge 90 --roughness 0")
 check(300, "--trend 200 --plunge 65 --wavelength 0.4 --amplitude 0.05 --roughness 20")
-check(300, "--wavelength 0.001 --amplitude 1000000 --seed 18446744073709551615")
+check(300, "--wavelength 0.001 --amplitude 10000 --seed 18446744073709551615")
+check(300, "--wavelength 0.1 --amplitude 1000000")
 check(200_000, "--trend 285 --plunge 12 --roughness 15")
 
 # A script that works out its settings passes them with all of their digits.
