@@ -114,6 +114,16 @@ test "exactly ten million wavelengths is allowed, and a hair more isn't" (digits
   })
 }
 
+fn expect_too_many_stations(count: Str) {
+  refused = run_command("--stations {count}")
+  expect refused.exit_code == 2 and refused.stdout == "" and read_file("stereonet.svg") is none
+  expect refused.stderr.contains("--stations") and refused.stderr.contains(" 1000000 ")
+}
+
+test "a slip in the number of stations is refused, with the limit" with scenarios {
+  with_tool(() => expect_too_many_stations(each("99999999999999", "1000001")))
+}
+
 test "the stereonet is saved in stereonet.svg, or where it's asked for" with scenarios {
   with_tool(() => {
     expect run_command("--trend 125 --plunge 30 --roughness 0 --stereonet key.svg").exit_code == 0
