@@ -124,6 +124,13 @@ test "a slip in the number of stations is refused, with the limit" with scenario
   with_tool(() => expect_too_many_stations(each("99999999999999", "1000001")))
 }
 
+test "a count of any length that's over a million is refused, with the limit" (excess: u64)
+    with scenarios {
+  with_tool(
+    () => expect_too_many_stations("{i128(excess) + 1_000_001}{"0".repeat(each(0, 6, 30))}")
+  )
+}
+
 test "the stereonet is saved in stereonet.svg, or where it's asked for" with scenarios {
   with_tool(() => {
     expect run_command("--trend 125 --plunge 30 --roughness 0 --stereonet key.svg").exit_code == 0

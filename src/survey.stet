@@ -10,8 +10,10 @@ pub data Station { position: Vector, bedding: Plane }
 // are equally well exposed.
 const outcrop_side = 2.0
 
+pub const max_stations = 1_000_000
+
 pub fn measure(fold: Fold, count: Int, seed: u64) -> List<Station> uses nothing {
-  require count >= 0
+  require 0 <= count <= max_stations
 
   claim result.size == count
 
