@@ -11,7 +11,6 @@
   through itself, as no real bed does. With `--amplitude 100 --roughness 30`, about one station in
   600 is tilted by over 90° there. Such exercises are still made. Refusing them, or flattening the
   bumps at hinges, would take away or change exercises that can be made today.
-- **Should the number of stations have a limit?** The spec gives none, so only memory does.
 - **Should the notebook show the answer?** The spec doesn't say. It leaves out the fold's settings
   and both axes, so that it can be handed to students as it is. The stereonet is the answer key.
 - **Are angles other than strikes whole degrees too?** Here they are: dips, and the trend and plunge

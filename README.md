@@ -32,7 +32,7 @@ This saves both, for a fold of your own:
 | `--wavelength` | 100 | Meters from crest to crest, from 0.001 to 1000000 |
 | `--amplitude` | 20 | Half the height from trough to crest, in the same range, and at most ten million wavelengths |
 | `--roughness` | 5 | Degrees by which bumps typically tilt the bedding, from 0 (smooth) to under 90 |
-| `--stations` | 50 | How many readings to take, at least 2. A million take about 2 s and 440 MB |
+| `--stations` | 50 | How many readings to take, from 2 to 1000000. A million take about 2 s and 440 MB |
 | `--seed` | 1 | A whole number, 0 or more, that chooses the bumps and the stations |
 | `--notebook` | printed | Where to save the notebook |
 | `--stereonet` | stereonet.svg | Where to save the stereonet |
@@ -65,6 +65,7 @@ Proved:
   them, and that the girdle fits the poles, are only tested.
 - Every fold that's built has passed the check that it's at most ten million wavelengths tall. That
   the check draws its line just there is only tested.
+- No survey is asked for more than a million stations. The message for more is only tested.
 - The number of decimal places that's chosen for a wavelength resolves a thousandth of it. That the
   notebook uses that number is only tested.
 - No notebook or stereonet is saved or printed unless the fit found a girdle. That the fit was given

@@ -21,7 +21,7 @@ data Options {
   wavelength: Meters = 100.0,   // from crest to crest
   amplitude: Meters = 20.0,     // half the height from trough to crest
   roughness: Roughness = 5.0,   // how far bumps typically tilt the bedding
-  stations: StationCount = 50,  // how many readings to take
+  stations: StationCount = 50,  // how many readings to take, 2 to 1000000
   seed: u64 = 1,                // chooses the bumps and the stations
   notebook: cli.File?,          // save the notebook here instead of printing it
   stereonet: cli.File?,         // save the SVG here instead of in stereonet.svg
@@ -38,9 +38,18 @@ Options is cli.Cli {
   stations as "--stations COUNT"
 }
 
-type StationCount = Int where it >= 2, "must be at least 2, since a girdle takes two poles"
+type StationCount = Int
+  where it >= 2, "must be at least 2, since a girdle takes two poles",
+    it <= survey.max_stations, "must be at most 1000000"
+
+// A count that doesn't fit in an Int is refused before StationCount's messages can apply.
+fn with_station_limit(take refusal: cli.Error) -> cli.Error {
+  if not "{refusal}".contains("--stations is out of range") { return refusal }
+  cli.invalid("outcrop", "--stations: must be from 2 to {survey.max_stations}")
+}
 
 fn Options.fold(self) -> Fold {
+  // allow(slow-guard): it reads two numbers, once in a run.
   Fold {
     axis: Line { trend: @trend, plunge: @plunge },
     wavelength: @wavelength,
@@ -138,7 +147,7 @@ fn main() -> u8 uses files, file_details.resolve_link, Stdout, settings, Console
   claim never uses files except [run]
   claim never uses Stdout except [run, cli.read, cli.report]
 
-  options = cli.read<Options>("outcrop") catch e { return cli.report(e) }
+  options = cli.read<Options>("outcrop") catch e { return cli.report(with_station_limit(e)) }
   run(options) catch e {
     return match e {
       Failure(:no_girdle) => io.report(

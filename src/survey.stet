@@ -19,7 +19,7 @@ pub fn measure(fold: Fold, count: Int, seed: u64) -> List<Station> uses nothing 
 
   layer = Surface.new(fold, seed)
   var rng = random.new(seed), stations = List<Station>()
-  stations.reserve(count)  // An impossible count then fails at once, without filling the memory.
+  stations.reserve(count)
   for _ in 0..count {
     across = (rng.float() - 0.5) * outcrop_side
     along = (rng.float() - 0.5) * outcrop_side

@@ -39,3 +39,8 @@ for notebook in "" "--notebook /dev/stdout" "--notebook /dev/fd/3"; do
   grep -q "FIELD NOTEBOOK" first.txt
   tail -n 1 key.svg | grep -q "</svg>"
 done
+
+# The most stations that are allowed.
+"$PROGRAM" --stations 1000000 --notebook saved.txt --stereonet key.svg
+test "$(wc -l < saved.txt)" -eq 1000005
+grep -q "Poles to bedding: 1000000<" key.svg
