@@ -1,24 +1,7 @@
 # Notes
 
 ## Open questions
-- **Is it all right that a smooth fold may not give back its exact axis?** Rule 5 used to say that
-  it always does, but whole-degree readings can't give that. `--roughness 0 --stations 30` with
-  `--amplitude 1 --plunge 12 --seed 10` comes back 3.9° off, and with `--amplitude 10000 --seed 3`,
-  plunges of 0 and 33 give the same readings. The command still makes such an exercise, and the
-  stereonet says how far apart the axes are. It could warn or refuse instead.
-- **Should the roughness stop well short of 90°?** `--roughness 70` gives an axis that's 88° off,
-  even from 100,000 stations. And where a bump is taller than a hinge's radius, the layer passes
-  through itself, as no real bed does. With `--amplitude 100 --roughness 30`, about one station in
-  600 is tilted by over 90° there. Such exercises are still made. Refusing them, or flattening the
-  bumps at hinges, would take away or change exercises that can be made today.
-- **Should the notebook show the answer?** The spec doesn't say. It leaves out the fold's settings
-  and both axes, so that it can be handed to students as it is. The stereonet is the answer key.
-- **Are angles other than strikes whole degrees too?** Here they are: dips, and the trend and plunge
-  of both axes. The girdle's strike has to be whole, and the recovered axis has to be perpendicular
-  to the girdle, so the two are rounded together, by 0.71° at most.
-- **What if the poles fix no girdle,** as when every station reads the same? Such an exercise has no
-  answer to recover, so the command says so and writes nothing. A near tie counts too, as when one
-  reading in a million differs from the rest by a degree of strike, at a dip of 1°.
+None.
 
 ## Rules that must always hold
 1. Every strike is a whole number from 0 to 359, and every dip is from 0 to 90.
@@ -36,8 +19,17 @@
 6. The same settings and seed give me the same exercise again.
 7. A run that can't write one of my two files leaves both as they were, with no new or stray file.
    README.md gives the exceptions, which are a kill and a failure at the very last step.
+8. I'm warned, on the key and on standard error, exactly when the key's gap between the axes, to one
+   decimal, is over 10.0°. The exercise is still made. The line on standard error comes once both
+   outputs are written, so a run that fails doesn't print it.
 
 ## Other rules
+- The notebook leaves out the fold's settings, both axes and any warning, so that it can be handed
+  to students as it is.
+- Dips are whole degrees, and so are the trend and plunge of both axes. The girdle and the recovered
+  axis are rounded together, by 0.71° at most, so that they stay perpendicular.
+- Readings that fix no girdle are refused, and nothing is written. A near tie counts too, as when
+  one reading in a million differs from the rest by a degree of strike, at a dip of 1°.
 - The fold is a cosine wave with a vertical axial plane. The outcrop is two wavelengths across the
   axis and two along it, with a crest through its middle, and stations are spread evenly over that
   square.

@@ -49,8 +49,9 @@ comes after the stereonet is saved, so `head` still leaves you a key.
 
 A very gentle or very tight fold gives a cluster of poles and not a girdle, so its recovered axis
 can be far off, as in the field. That's so even with no roughness, since the readings are whole
-degrees. A roughness much over 60° hides the fold altogether. The stereonet says how far apart the
-two axes are.
+degrees. A roughness much over 60° hides the fold altogether, and a very rough, tight fold can pass
+through itself at its hinges, as no real bed does. The stereonet says how far apart the two axes
+are.
 
 ## What's proved, and what's tested
 
