@@ -50,8 +50,13 @@ comes after the stereonet is saved, so `head` still leaves you a key.
 A very gentle or very tight fold gives a cluster of poles and not a girdle, so its recovered axis
 can be far off, as in the field. That's so even with no roughness, since the readings are whole
 degrees. A roughness much over 60° hides the fold altogether, and a very rough, tight fold can pass
-through itself at its hinges, as no real bed does. The stereonet says how far apart the two axes
-are.
+through itself at its hinges, as no real bed does.
+
+The stereonet says how far apart the two axes are, to one decimal. If that's over 10.0°, it adds that
+the readings don't give back the fold. The exercise is still made, with exit code 0, and once both
+outputs are written, you get this line on standard error:
+
+    outcrop: warning: the recovered axis is 10.1° from the true one. Try more stations, less roughness or an amplitude nearer a quarter of the wavelength
 
 ## What's proved, and what's tested
 
@@ -74,6 +79,9 @@ Proved:
 - In the step that saves two files together, the notebook isn't touched until the stereonet's hidden
   file has been synced. That two ordinary files take that step, and what's left after a failure, are
   only tested.
+- The warning is given once if the exercise was made and its gap counts as too wide, and never
+  otherwise. That this is the key's gap, that too wide means over 10.0°, and the words on the key
+  and on standard error are only tested.
 
 Checked by the compiler: the command can't use the clock or unseeded random numbers, and the
 survey, the fit, the notebook's text and the drawing depend on nothing but their arguments.

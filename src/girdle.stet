@@ -7,6 +7,20 @@ pub type Girdle { pub readonly plane: Plane, pub readonly axis: Line }
   // The recovered axis is perpendicular to the girdle.
   claim is_perpendicular(@axis, @plane)
 
+// The angle between the recovered axis and the true one.
+pub data Gap { degrees: F64 }
+
+pub Gap is Shown {
+  fn text(self) -> Text { "{@degrees.to_fixed(1)}°" }
+}
+
+// Returns true if the gap is shown as over 10.0°. A student's correct work would then look wrong.
+pub fn Gap.is_too_wide(self) -> Bool { @degrees >= 10.05 }
+
+pub fn Girdle.gap_from(self, true_axis: Line) -> Gap {
+  Gap { degrees: @axis.degrees_from(true_axis) }
+}
+
 // Each sweep about doubles the number of correct digits, so this is more than a float needs.
 const sweeps = 12
 

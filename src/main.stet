@@ -7,7 +7,8 @@ import cli
 import file_changes
 import file_details
 import io
-import ./girdle
+import system
+import ./girdle { Gap }
 import ./notebook
 import ./orientation { Azimuth, Inclination, Line }
 import ./stereonet
@@ -110,8 +111,9 @@ fn save_both(key_path: Path, key: Str, notes_path: Path, notes: Str) {
   })
 }
 
-// With no clock and no unseeded random numbers, the same options give the same exercise.
-fn run(options: Options) uses files, file_details.resolve_link, Stdout {
+// Makes the exercise, and returns how far its recovered axis is from the true one. With no clock
+// and no unseeded random numbers, the same options give the same exercise.
+fn run(options: Options) -> Gap uses files, file_details.resolve_link, Stdout {
   // Nothing is saved or printed unless the readings have a girdle.
   claim before io.save_or_print(_, _) { girdle.fit returned some(_) }
   claim before save_both(_, _, _, _) { girdle.fit returned some(_) }
@@ -140,15 +142,33 @@ fn run(options: Options) uses files, file_details.resolve_link, Stdout {
     io.save_or_print(stereonet_path, add => add(key))
     io.save_or_print(notebook_path, add => add(notes))
   }
+
+  fitted.gap_from(fold.axis)
+}
+
+fn warn(gap: Gap) {
+  advice = "Try more stations, less roughness or an amplitude nearer a quarter of the wavelength"
+  Log.line(
+    system.unquoted_line(
+      "outcrop: warning: the recovered axis is {gap} from the true one. {advice}"
+    )
+  )
 }
 
 fn main() -> u8 uses files, file_details.resolve_link, Stdout, settings, Console, Log, Exit.quit {
-  // Apart from help and error messages, all output is `run`'s, so its claims cover the command.
+  // Apart from help, errors and the warning, all output is `run`'s, so its claims cover the
+  // command.
   claim never uses files except [run]
   claim never uses Stdout except [run, cli.read, cli.report]
 
+  // There's one warning if the exercise was made and its gap is too wide, and otherwise none.
+  claim before warn(gap) { last run returned made and identical(made, gap) }
+  claim every run(_) returned gap {
+    warn.calls.size == if gap.is_too_wide() { 1 } else { 0 }
+  }
+
   options = cli.read<Options>("outcrop") catch e { return cli.report(with_station_limit(e)) }
-  run(options) catch e {
+  gap = run(options) catch e {
     return match e {
       Failure(:no_girdle) => io.report(
         1,
@@ -160,5 +180,6 @@ fn main() -> u8 uses files, file_details.resolve_link, Stdout, settings, Console
     }
   }
 
+  if gap.is_too_wide() { warn(gap) }
   0
 }

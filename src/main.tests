@@ -201,6 +201,86 @@ test "the advice for readings with no girdle leads to an exercise" (axis: Line, 
   })
 }
 
+fn warning(gap: Str) -> Text {
+  "outcrop: warning: the recovered axis is {gap}° from the true one. Try more stations, less roughness or an amplitude nearer a quarter of the wavelength\n"
+}
+
+test "a gap of 10.0° gives no warning" with scenarios {
+  with_tool(() => {
+    made = run_command("--roughness 20 --stations 6 --seed 399")
+    expect made.exit_code == 0 and made.stderr == ""
+    expect saved_stereonet().contains(">The two axes are 10.0° apart.<")
+    expect made.stdout == """
+      FIELD NOTEBOOK
+      Bedding is in degrees, by the right-hand rule: it dips to the right of the strike.
+      Positions are in meters from the middle of the outcrop.
+
+      Station   East  North     Up  Strike  Dip  Dips toward
+            1  -41.4  101.5    2.0     321   23  051 NE
+            2   72.7  -14.4  -27.0     228   35  318 NW
+            3   21.8   67.7  -27.4     232   39  322 NW
+            4   90.9  -19.1   -5.5     211   09  301 NW
+            5  -90.7  -47.0   17.6     234   52  324 NW
+            6   52.7    7.5  -27.3     031   45  121 SE
+
+      """
+  })
+}
+
+test "a gap of 10.1° gives a warning, on standard error and on the key" with scenarios {
+  with_tool(() => {
+    made = run_command("--roughness 20 --stations 6 --seed 141")
+    expect made.exit_code == 0 and made.stderr == warning("10.1")
+    expect saved_stereonet()
+      .contains(">The two axes are 10.1° apart, so these readings don't give back the fold.<")
+    expect made.stdout == """
+      FIELD NOTEBOOK
+      Bedding is in degrees, by the right-hand rule: it dips to the right of the strike.
+      Positions are in meters from the middle of the outcrop.
+
+      Station   East   North     Up  Strike  Dip  Dips toward
+            1  -12.8    -2.0   21.9     299   30  029 NE
+            2   45.8   -41.9  -11.6     239   60  329 NW
+            3   60.0    17.2  -32.4     026   68  116 SE
+            4   21.1  -105.8   37.2     250   51  340 N
+            5   90.1     1.5  -31.1     279   40  009 N
+            6   65.2    31.5  -30.6     040   50  130 SE
+
+      """
+  })
+}
+
+test "both warnings are given exactly when the key's gap is over 10.0°" (axis: Line, seed: u64)
+    with scenarios {
+  outputs = each("", "--notebook notes.txt")
+  with_tool(() => {
+    fold = "--trend {axis.trend} --plunge {axis.plunge} --amplitude 2"
+    made = run_command("{fold} --stations 30 --seed {seed} {outputs}")
+    sentence = saved_stereonet().cut_text("The two axes are ").1 else panic("the key has no gap")
+    (gap, some(rest)) = sentence.cut('<').0.cut_text("° apart") else panic("the gap has no unit")
+    expect made.exit_code == 0
+    if gap.to_float() is some(degrees) and degrees <= 10.0 {
+      expect made.stderr == "" and rest == "."
+    } else {
+      expect made.stderr == warning(gap) and rest == ", so these readings don't give back the fold."
+    }
+  })
+}
+
+test "a poor exercise that can't be written gives no warning" with scenarios {
+  with_tool(() => {
+    poor = "--roughness 20 --stations 6 --seed 141"
+    for option in ["--notebook", "--stereonet"] {
+      refused = run_command("{poor} {option} absent/file")
+      expect refused.exit_code == 3 and not refused.stderr.contains("warning")
+    }
+
+    process = start_command(poor)
+    process.close_output()
+    expect process.wait_for_exit(1m) == 141 and not process.stderr().contains("warning")
+  })
+}
+
 test "one output can't overwrite the other" with scenarios {
   with_tool(() => {
     for arguments in ["--notebook stereonet.svg", "--notebook a --stereonet ./a"] {

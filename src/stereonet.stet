@@ -1,7 +1,7 @@
 // Draws the stereonet, which is the exercise's answer key, as SVG. The origin is the net's center.
 import markup
 import extra/space
-import ./girdle { Girdle }
+import ./girdle { Gap, Girdle }
 import ./orientation { Line, Plane, opposite }
 import ./projection { Point, great_circle, project, radius, small_circle }
 import ./surface { Fold }
@@ -123,17 +123,21 @@ fn recovered_marker(at: Pixel) -> Html {
 fn legend(fold: Fold, seed: u64, pole_count: Int, fitted: Girdle) -> Html {
   symbol = Pixel { x: 0.0, y: 0.0 }
   stroke = girdle_line([Pixel { x: -12.0, y: 0.0 }, Pixel { x: 12.0, y: 0.0 }])
-  apart = fitted.axis.degrees_from(fold.axis).to_fixed(1)
   """
     <g id="legend">
     {legend_entry(-335, 370, pole_marker(symbol), "Poles to bedding: {pole_count}")}
     {legend_entry(-335, 400, stroke, "Best-fit girdle: {fitted.plane}")}
     {legend_entry(30, 370, true_marker(symbol), "True axis: {fold.axis}")}
     {legend_entry(30, 400, recovered_marker(symbol), "Recovered axis: {fitted.axis}")}
-    <text y="438" text-anchor="middle">The two axes are {apart}° apart.</text>
+    <text y="438" text-anchor="middle">{verdict(fitted.gap_from(fold.axis))}</text>
     {settings_line(fold, seed)}
     </g>
     """
+}
+
+fn verdict(gap: Gap) -> Html {
+  if not gap.is_too_wide() { return "The two axes are {gap} apart." }
+  "The two axes are {gap} apart, so these readings don't give back the fold."
 }
 
 // Every digit is needed to make the exercise again, so a long line is made smaller to fit the page.

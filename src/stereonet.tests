@@ -95,6 +95,6 @@ test "the legend gives the answer and the settings" {
   expect svg.contains(">Best-fit girdle: strike 135°, dip 55°<")
   expect svg.contains(">True axis: trend 045°, plunge 05°<")
   expect svg.contains(">Recovered axis: trend 045°, plunge 35°<")
-  expect svg.contains(">The two axes are 30.0° apart.<")
+  expect svg.contains(">The two axes are 30.0° apart, so these readings don't give back the fold.<")
   expect svg.contains(">Wavelength 100 m, amplitude 2.5 m, roughness 0°, seed 7<")
 }

@@ -138,9 +138,19 @@ def check_text(svg):
         assert a[2] <= b[0] or b[2] <= a[0] or a[3] <= b[1] or b[3] <= a[1], (first, second)
 
 
+def check_warning(recovered, true, legend, errors):
+    gap = f"{degrees(acos(min(1, abs(dot(recovered, true))))):.1f}"
+    if float(gap) > 10.0:
+        assert f"are {gap}° apart, so these readings don't give back the fold." in legend
+        assert errors.startswith(f"outcrop: warning: the recovered axis is {gap}° from the true")
+    else:
+        assert f"are {gap}° apart." in legend and errors == ""
+
+
 def check(count, arguments):
     command = [os.environ["PROGRAM"], "--stations", str(count), *arguments.split()]
-    rows = subprocess.check_output(command, text=True).splitlines()[5:]
+    result = subprocess.run(command, check=True, capture_output=True, encoding="utf-8")
+    rows = result.stdout.splitlines()[5:]
     svg = ElementTree.parse("stereonet.svg").getroot()
     dots = svg.find(".//*[@id='poles']")
     radius = float(svg.find(".//*[@id='primitive']").get("r"))
@@ -176,12 +186,15 @@ def check(count, arguments):
     rings = svg.find(".//*[@id='true-axis']")
     places = [(float(ring.get("cx")), float(ring.get("cy"))) for ring in rings]
     check_axis(places, int(trend), int(plunge), radius)
+    check_warning(recovered, line(int(trend), int(plunge)), legend, result.stderr)
 
 
 check(50, "")
 check_net()
 check_symbols()
 check(2, "--seed 3")
+check(6, "--roughness 20 --seed 399")
+check(6, "--roughness 20 --seed 141")
 check(300, "--trend 0 --plunge 0 --amplitude 60 --roughness 10")
 check(300, "--trend 70 --plunge 0 --roughness 0")
 check(300, "--trend 359 --plunge 90 --roughness 0")

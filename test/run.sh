@@ -44,3 +44,13 @@ done
 "$PROGRAM" --stations 1000000 --notebook saved.txt --stereonet key.svg
 test "$(wc -l < saved.txt)" -eq 1000005
 grep -q "Poles to bedding: 1000000<" key.svg
+
+# The warning comes after the whole notebook, and not at all if the notebook is lost.
+poor="--roughness 20 --stations 6 --seed 141"
+"$PROGRAM" $poor 2>&1 | tail -n 1 | grep -q "^outcrop: warning: "
+if [ -c /dev/full ]; then
+  code=0
+  "$PROGRAM" $poor > /dev/full 2> error.txt || code=$?
+  test "$code" -eq 3
+  if grep warning error.txt; then exit 1; fi
+fi
