@@ -100,7 +100,8 @@ Only tested:
   surface's tilt is checked for amplitudes from 0.01 to 1.5 wavelengths, and a roughness up to 30°.
   The bumps' own slopes are checked to 0.1°, up to ten million wavelengths and a roughness of 80°.
 - Six exercises, including the two above, keep the notebooks that they have today. All but the first
-  above are checked for their recovered axes too.
+  above are checked for their recovered axes too. Two keys keep all of their bytes, apart from the
+  words that warn of a poor exercise.
 - The girdle is the least-squares fit to the notebook's readings, to the nearest degree.
 - A smooth fold gives back its axis within the bound in rule 5 of NOTES.md, for amplitudes from
   0.001 to 100 wavelengths, and 2 to 200 stations. With 200 stations and the default shape, it's

@@ -481,7 +481,7 @@ test "a reader that goes away ends the tool with 141, and still leaves a key" wi
 }
 
 // A teacher who has handed out an exercise has to be able to make it again. So if one of the next
-// three tests fails, mend the code, and don't record the new output.
+// four tests fails, mend the code, and don't record the new output.
 const readme: Str = embed "../README.md"
 
 test "the notebook in the README is the one that's printed" with scenarios {
@@ -546,5 +546,15 @@ test "longer exercises keep their notebooks and their answers" with scenarios {
       "a3e54cd3dd7de8d7",
       "trend 000°, plunge 90°",
     )
+  })
+}
+
+test "a key keeps its bytes, apart from the words that warn of a poor exercise" with scenarios {
+  (arguments, digest) =
+    each(("", "03ab96433c81f78e"), ("--roughness 20 --stations 6 --seed 141", "ea24270bdaa05652"))
+  with_tool(() => {
+    expect run_command(arguments).exit_code == 0
+    key = saved_stereonet().replace(", so these readings don't give back the fold", "")
+    expect codec.hex(sha256.sha256(key))[..16] == digest
   })
 }
