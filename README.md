@@ -52,9 +52,9 @@ can be far off, as in the field. That's so even with no roughness, since the rea
 degrees. A roughness much over 60° hides the fold altogether, and a very rough, tight fold can pass
 through itself at its hinges, as no real bed does.
 
-The stereonet says how far apart the two axes are, to one decimal. If that's over 10.0°, it adds that
-the readings don't give back the fold. The exercise is still made, with exit code 0, and once both
-outputs are written, you get this line on standard error:
+The stereonet says how far apart the two axes are, to one decimal. If that's over 10.0°, it adds
+that the readings don't give back the fold. The exercise is still made, with exit code 0, and once
+both outputs are written, you get this line on standard error:
 
     outcrop: warning: the recovered axis is 10.1° from the true one. Try more stations, less roughness or an amplitude nearer a quarter of the wavelength
 
@@ -77,8 +77,8 @@ Proved:
 - No notebook or stereonet is saved or printed unless the fit found a girdle. That the fit was given
   this exercise's readings is only tested.
 - In the step that saves two files together, the notebook isn't touched until the stereonet's hidden
-  file has been synced. That two ordinary files take that step, and what's left after a failure, are
-  only tested.
+  file has been written and synced. That two ordinary files take that step, and what's left after a
+  failure, are only tested.
 - The warning is given once if the exercise was made and its gap counts as too wide, and never
   otherwise. That this is the key's gap, that too wide means over 10.0°, and the words on the key
   and on standard error are only tested.

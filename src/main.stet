@@ -93,6 +93,15 @@ fn is_pipe_or_device(path: Path) -> Bool {
 fn save_both(key_path: Path, key: Str, notes_path: Path, notes: Str) {
   // The notebook isn't touched until the key's draft is on the disk.
   claim before io.save_or_print(_, _) { file_changes.Writer.sync returned _ }
+  claim before file_changes.Writer.sync(_) { file_changes.Writer.add returned _ }
+  claim never uses files except [
+    file_changes.save_by_writer,
+    file_changes.Writer.add,
+    file_changes.Writer.sync,
+    io.save_or_print,
+    io.remove,
+    files.read,
+  ]
 
   // A file is only removed if it's the one that has just been saved under both names.
   claim before io.remove(_, _) { io.save_or_print returned _ and is_one_place returned true }
