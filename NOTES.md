@@ -22,6 +22,11 @@ None.
 8. I'm warned, on the key and on standard error, exactly when the key's gap between the axes, to one
    decimal, is over 10.0°. The exercise is still made. The line on standard error comes once both
    outputs are written, so a run that fails doesn't print it.
+9. With `--axial-dip`, each row alone tells a student which way that bed's top really faces, to
+   within 0.71°, and its pole is hollow exactly when it says `overturned`.
+10. The key's axial plane is the fold's own: to half a degree, it holds the true axis and bisects
+    the smooth limbs.
+11. Without `--axial-dip`, every notebook and key is byte for byte what it was before that option.
 
 ## Other rules
 - The notebook leaves out the fold's settings, both axes and any warning, so that it can be handed
@@ -33,13 +38,25 @@ None.
 - The fold is a cosine wave with a vertical axial plane. The outcrop is two wavelengths across the
   axis and two along it, with a crest through its middle, and stations are spread evenly over that
   square.
+- `--axial-dip` turns all of that as one piece, bumps and stations too, about the axis through the
+  middle of the outcrop. It turns by the least angle that gives the dip, and the crest swings away
+  from the chosen side. At 90 it doesn't turn, even if the plunge is 90.
+- The bed's top is its outer face at that crest, and is the same face all along the rough bed. So
+  where a very rough, tight hinge loops through itself, the top follows the loop around.
 - The bumps are a quarter of a wavelength apart and finer, so a fold that's scaled up gives the same
   readings. The tangent of the roughness is their root-mean-square slope on a flat bed. At a tight
   hinge, they can tilt the bedding much further.
 - Asking for more stations keeps the earlier ones.
 - A level bed is written as strike 000, dip 00, and a vertical recovered axis has trend 000. A
-  vertical bed may have either of its two strikes, and a level recovered axis either of its trends.
-- An overturned bed is recorded like any other, with no mark for its way up.
+  level recovered axis may have either of its trends.
+- Without `--axial-dip`, an overturned bed is recorded like any other, with no mark for its way up,
+  and a vertical bed may have either of its two strikes.
+- With it, a bed whose dip is written as 90 is `normal`, and takes the strike that has its top on
+  the right. A level bed can be `overturned`. The fit and the warning ignore the way up.
+- The key's axial plane has strike 000 if it's level, and the trend if it's vertical. It's drawn as
+  it's written, in whole degrees.
+- The key's count of poles includes the overturned ones. A hollow pole is a little larger than a
+  filled one, so that both show where they coincide.
 - A level axis is marked at both ends on the stereonet.
 - The stereonet gives the settings and the seed in full, in smaller type if they're long.
 - Positions are given to a thousandth of a wavelength or better.
