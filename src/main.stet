@@ -22,7 +22,7 @@ data Options {
   wavelength: Meters = 100.0,   // from crest to crest
   amplitude: Meters = 20.0,     // half the height from trough to crest
   roughness: Roughness = 5.0,   // how far bumps typically tilt the bedding
-  stations: StationCount = 50,  // how many readings to take, 2 to 1000000
+  stations: StationCount = 50,  // how many readings to take
   seed: u64 = 1,                // chooses the bumps and the stations
   notebook: cli.File?,          // save the notebook here instead of printing it
   stereonet: cli.File?,         // save the SVG here instead of in stereonet.svg

@@ -131,6 +131,12 @@ test "a count of any length that's over a million is refused, with the limit" (e
   )
 }
 
+test "the help gives the range of stations once" with scenarios {
+  with_tool(() => {
+    expect run_command("--help").stdout.count("2 to 1000000") == 1
+  })
+}
+
 test "the stereonet is saved in stereonet.svg, or where it's asked for" with scenarios {
   with_tool(() => {
     expect run_command("--trend 125 --plunge 30 --roughness 0 --stereonet key.svg").exit_code == 0
