@@ -6,7 +6,7 @@ import math { tau }
 import vectors { vec3 }
 import extra/perlin
 import extra/space
-import ./orientation { Line, Vector }
+import ./orientation { Inclination, Line, Vector }
 
 pub type Meters = F64 where 0.001 <= it <= 1_000_000.0, "must be from 0.001 to 1000000 meters"
 
@@ -14,9 +14,23 @@ pub type Meters = F64 where 0.001 <= it <= 1_000_000.0, "must be from 0.001 to 1
 // root-mean-square slope.
 pub type Roughness = F64 where 0.0 <= it < 90.0, "must be at least 0 and less than 90 degrees"
 
-// The amplitude is half of the height from a trough to a crest.
-pub data Fold { axis: Line, wavelength: Meters, amplitude: Meters, roughness: Roughness }
-  where is_low_enough(amplitude, wavelength)
+// A side of the axis, as seen by someone who looks along its trend.
+pub type Side = right | left
+
+// The dip of the axial plane, and the side that it dips toward.
+pub data Lean { dip: Inclination, side: Side }
+
+// The amplitude is half of the height from a trough to a crest. A fold with no lean is upright.
+pub data Fold {
+  axis: Line,
+  wavelength: Meters,
+  amplitude: Meters,
+  roughness: Roughness,
+  lean: Lean? = none,
+}
+  where is_low_enough(amplitude, wavelength),
+    // The axial plane holds the axis, so it's at least as steep.
+    if lean is some(chosen) { chosen.dip >= axis.plunge }
 
 // A fold may be ten million wavelengths tall. Beyond that, floats blur its bumps.
 pub fn is_low_enough(amplitude: F64, wavelength: F64) -> Bool {
@@ -24,7 +38,34 @@ pub fn is_low_enough(amplitude: F64, wavelength: F64) -> Bool {
   "{wavelength}e7".to_float() is some(limit) and amplitude <= limit
 }
 
-// A point on the surface, in meters, and a vector at right angles to the bedding there.
+// Returns the rotation that takes the upright frame into place.
+fn Fold.rotation(self) -> space.Quat<F64> {
+  // The axis starts out level and pointing north. It's tipped down, and then swung clockwise.
+  tip = space.Quat.from_rotation_vector(vec3(-F64(@axis.plunge).to_radians(), 0.0, 0.0))
+  swing = space.Quat.from_rotation_vector(vec3(0.0, 0.0, -F64(@axis.trend).to_radians()))
+  upright = swing.times(tip)
+  lean = @lean else return upright
+  upright.times(space.Quat.from_rotation_vector(vec3(0.0, lean.turn(@axis.plunge), 0.0)))
+}
+
+// Returns the least turn about the axis that gives this dip, in radians. A positive one swings the
+// crest to the right.
+fn Lean.turn(self, plunge: Inclination) -> F64 {
+  require @dip >= plunge
+
+  // The turn's sine is cos(dip) / cos(plunge). This form is exact where the two are equal, and
+  // gives 0 where both are 90.
+  dip_cosine = space.direction_from_degrees(F64(@dip)).x
+  plunge_cosine = space.direction_from_degrees(F64(plunge)).x
+  angle = dip_cosine.atan2(((plunge_cosine - dip_cosine) * (plunge_cosine + dip_cosine)).sqrt())
+  match @side {
+    :right => -angle
+    :left => angle
+  }
+}
+
+// A point on the surface, in meters, and a vector at right angles to the bedding there. The vector
+// points out of the bed's top, which is its outer face at the middle crest.
 pub data Spot { position: Vector, normal: Vector }
 
 pub type Surface {
@@ -45,15 +86,12 @@ const noise_slope = 2.455
 const slope_step = 1e-5
 
 pub fn Surface.new(fold: Fold, seed: u64) -> Surface {
-  // The axis starts out level and pointing north. It's tipped down, and then swung clockwise.
-  tip = space.Quat.from_rotation_vector(vec3(-F64(fold.axis.plunge).to_radians(), 0.0, 0.0))
-  swing = space.Quat.from_rotation_vector(vec3(0.0, 0.0, -F64(fold.axis.trend).to_radians()))
   Surface {
     wavelength: fold.wavelength,
     amplitude: fold.amplitude / fold.wavelength,
     bumps: perlin.Noise { grid_spacing: bump_spacing, seed, octaves: bump_octaves },
     bump_height: fold.roughness.to_radians().tan() * bump_spacing / noise_slope,
-    rotation: swing.times(tip),
+    rotation: fold.rotation(),
   }
 }
 

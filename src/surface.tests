@@ -17,19 +17,73 @@ test "a smooth fold has the wavelength and the amplitude that were asked for" {
   expect is_at(surface.spot(1.0, 0.3), 100.0, 30.0, 20.0)
 }
 
+// Returns the directions across the fold and toward its crest. The first is at right angles to the
+// axial plane, so its height is the cosine of that plane's dip.
+fn cross_section(fold: Fold) -> (Vector, Vector) {
+  level = Line { trend: (fold.axis.trend + 90) % 360, plunge: 0 }.vector()
+  upward = level.cross(fold.axis.vector())
+  some(lean) = fold.lean else return (level, upward)
+  if lean.dip == 90 { return (level, upward) }
+  share = F64(lean.dip).to_radians().cos() / F64(fold.axis.plunge).to_radians().cos()
+  right = level * (1.0 - share * share).sqrt()
+    + upward * if lean.side == :right { share } else { -share }
+  (right, right.cross(fold.axis.vector()))
+}
+
 test "a smooth fold of any size is a cosine wave about its axis" (fold: Fold, place: (i8, i8)) {
   (axis, wavelength, amplitude) = (fold.axis, fold.wavelength, fold.amplitude)
   (across, along) = (F64(place.0) / 128.0, F64(place.1) / 128.0)
   spot = Surface.new(Fold { ..fold, roughness: 0.0 }, 1).spot(across, along)
-
-  // The axial plane is vertical, so the direction across the fold is level.
-  right = Line { trend: (axis.trend + 90) % 360, plunge: 0 }.vector()
-  up = right.cross(axis.vector())
+  (right, up) = cross_section(fold)
   position =
     (right * across + axis.vector() * along) * wavelength + up * (amplitude * (tau * across).cos())
   normal = up * wavelength + right * (tau * amplitude * (tau * across).sin())
   expect (spot.position - position).length() <= 1e-12 * (wavelength + amplitude)
   expect space.angle_between(spot.normal, normal) < 1e-9
+}
+
+test "the crest swings away from the side that the axial plane dips toward" {
+  (side, east) = each((Side.right, -1.0), (:left, 1.0))
+  for (dip, sideways, up) in [(90, 0.0, 20.0), (30, 300.0.sqrt(), 10.0), (0, 20.0, 0.0)] {
+    surface = Surface.new(Fold { ..fold_about(northward), lean: Lean { dip, side } }, 1)
+    expect is_at(surface.spot(0.0, 0.0), east * sideways, 0.0, up)
+  }
+}
+
+test "a dip that equals the plunge is a quarter turn, unless both are 90" {
+  plunge = each(0..=90)
+  fold = Fold { ..fold_about(Line { trend: 0, plunge }), lean: Lean { dip: plunge, side: :left } }
+  crest = Surface.new(fold, 1).spot(0.0, 0.0)
+  expect if plunge < 90 { is_at(crest, 20.0, 0.0, 0.0) } else { is_at(crest, 0.0, 20.0, 0.0) }
+}
+
+test "an axial dip of 90 doesn't turn the fold, whatever the side" (
+  axis: Line,
+  side: Side,
+  seed: u64,
+) {
+  fold = fold_about(axis, roughness: 5.0)
+  expect Surface.new(Fold { ..fold, lean: Lean { dip: 90, side } }, seed).spot(0.3, -0.7)
+    == Surface.new(fold, seed).spot(0.3, -0.7)
+}
+
+test "a rough fold turns as one piece, about the axis through its middle" (
+  axis: Line,
+  lean: Lean,
+  seed: u64,
+) {
+  upright = fold_about(axis, amplitude: 40.0, roughness: 30.0)
+  turned = Fold { ..upright, lean: Lean { ..lean, dip: max(lean.dip, axis.plunge) } }
+  var rng = random.new(seed)
+  (across, along) = (rng.float(), rng.float())
+  (before, after) =
+    (Surface.new(upright, seed).spot(across, along), Surface.new(turned, seed).spot(across, along))
+  (old_right, old_up) = cross_section(upright)
+  (right, up) = cross_section(turned)
+  for (was, now) in [(old_right, right), (old_up, up), (axis.vector(), axis.vector())] {
+    expect after.position.dot(now).is_near(before.position.dot(was), 1e-9)
+    expect after.normal.dot(now).is_near(before.normal.dot(was), 1e-9)
+  }
 }
 
 test "a crest runs along the axis, and every smooth pole is at right angles to it" (
