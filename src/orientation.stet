@@ -92,6 +92,50 @@ pub fn Line.nearest(direction: Vector) -> Line {
   Line { trend: whole_degrees(down.x.atan2(down.y)).floor_mod(360), plunge }
 }
 
+// A bed is overturned if its top faces downward.
+pub type WayUp = normal | overturned
+
+// Rounds the bed whose top faces in this direction to whole degrees.
+pub fn bed_facing(top: Vector) -> (Plane, WayUp) {
+  // This has to agree with `Line.nearest`, whose pole is the far end of just these directions.
+  bed_with_pole(Line.nearest(top), faces_away: top.z > 0.0)
+}
+
+// The bed's top faces along the pole, or else away from it.
+fn bed_with_pole(pole: Line, faces_away: Bool) -> (Plane, WayUp) {
+  claim never panics
+
+  // A student who reads the bed gets back the direction of its top. Straight up and straight down
+  // have no bearing.
+  claim top_elevation(result.0, result.1) == if faces_away { pole.plunge } else { -pole.plunge }
+  claim if pole.plunge < 90 {
+    top_bearing(result.0, result.1) == (pole.trend + if faces_away { 180 } else { 0 }) % 360
+  }
+
+  claim if result.0.dip == 90 { result.1 == :normal }
+  claim if result.0.dip == 0 { result.0.strike == 0 }
+
+  plane = pole.perpendicular_plane()
+  if faces_away { return (plane, :normal) }
+
+  // A vertical bed isn't overturned. It takes the strike that has its top on the right.
+  if plane.dip == 90 {
+    return (Plane { strike: opposite(plane.strike), dip: 90 }, :normal)
+  }
+
+  (plane, :overturned)
+}
+
+// Beds get younger the way they dip, unless they're overturned.
+spec fn top_bearing(plane: Plane, way_up: WayUp) -> Int {
+  (plane.strike + if way_up == :normal { 90 } else { 270 }) % 360
+}
+
+// This is in degrees above the horizontal.
+spec fn top_elevation(plane: Plane, way_up: WayUp) -> Int {
+  if way_up == :normal { 90 - plane.dip } else { plane.dip - 90 }
+}
+
 // The slopes of 0.5°, 1.5° and so on up to 89.5°, where rounding goes from one degree to the next.
 const half_degree_slopes = List.filled_by(90, degrees => (F64(degrees) + 0.5).to_radians().tan())
 

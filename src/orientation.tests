@@ -57,3 +57,17 @@ test "the angle between lines ignores which end is named" {
   expect level.degrees_from(Line { trend: 40, plunge: 30 }).is_near(30.0, 1e-9)
   expect level.degrees_from(Line { trend: 130, plunge: 12 }).is_near(90.0, 1e-9)
 }
+
+test "a bed is overturned if its top faces downward, even if it's level" {
+  expect bed_facing(vec3(1.0, 0.0, 1.0)) == (Plane { strike: 0, dip: 45 }, :normal)
+  expect bed_facing(vec3(-1.0, 0.0, -1.0)) == (Plane { strike: 0, dip: 45 }, :overturned)
+  expect bed_facing(vec3(0.001, -0.002, 1.0)) == (Plane { strike: 0, dip: 0 }, :normal)
+  expect bed_facing(vec3(0.001, -0.002, -1.0)) == (Plane { strike: 0, dip: 0 }, :overturned)
+}
+
+test "a bed whose dip rounds to 90 is normal, and has its top on the right" {
+  up = each(0.0087, 1e-300, 0.0, -0.0, -1e-300, -0.0087)
+  expect bed_facing(vec3(1.0, 0.0, up)) == (Plane { strike: 0, dip: 90 }, :normal)
+  expect bed_facing(vec3(-1.0, 0.0, up)) == (Plane { strike: 180, dip: 90 }, :normal)
+  expect bed_facing(vec3(1.0, 0.0, -0.0088)) == (Plane { strike: 180, dip: 89 }, :overturned)
+}

@@ -1,10 +1,11 @@
 // Places stations on the surface at random, and measures the bedding at each.
 import random
-import ./orientation { Line, Plane, Vector }
-import ./surface { Fold, Surface }
+import ./orientation { Line, Plane, Vector, WayUp, bed_facing }
+import ./surface { Fold, Spot, Surface }
 
-// The position is in meters from the middle of the outcrop.
-pub data Station { position: Vector, bedding: Plane }
+// The position is in meters from the middle of the outcrop. The way up is only recorded on a fold
+// that was given a lean.
+pub data Station { position: Vector, bedding: Plane, way_up: WayUp? = none }
 
 // The outcrop is a square of this many wavelengths a side. It's a whole number, so that both limbs
 // are equally well exposed.
@@ -16,6 +17,7 @@ pub fn measure(fold: Fold, count: Int, seed: u64) -> List<Station> uses nothing 
   require 0 <= count <= max_stations
 
   claim result.size == count
+  claim every station in result { (station.way_up is none) == (fold.lean is none) }
 
   layer = Surface.new(fold, seed)
   var rng = random.new(seed), stations = List<Station>()
@@ -23,10 +25,20 @@ pub fn measure(fold: Fold, count: Int, seed: u64) -> List<Station> uses nothing 
   for _ in 0..count {
     across = (rng.float() - 0.5) * outcrop_side
     along = (rng.float() - 0.5) * outcrop_side
-    spot = layer.spot(across, along)
-    bedding = Line.nearest(spot.normal).perpendicular_plane()
-    stations.push(Station { position: spot.position, bedding })
+    stations.push(Station.at(layer.spot(across, along), fold))
   }
 
   stations
+}
+
+fn Station.at(spot: Spot, fold: Fold) -> Station {
+  if fold.lean is none {
+    return Station {
+      position: spot.position,
+      bedding: Line.nearest(spot.normal).perpendicular_plane(),
+    }
+  }
+
+  (bedding, way_up) = bed_facing(spot.normal)
+  Station { position: spot.position, bedding, way_up }
 }

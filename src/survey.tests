@@ -1,5 +1,6 @@
 import math { tau }
-import ./surface { Roughness }
+import vectors { vec3 }
+import ./surface { Lean, Roughness }
 
 const upright = Fold {
   axis: Line { trend: 0, plunge: 0 },
@@ -46,6 +47,42 @@ test "each station reads the surface that has this seed's bumps" (axis: Line, se
   }
 }
 
+// Works out which way the bed's top faces, as a student would.
+fn Station.top(self) -> Vector {
+  (toward, dip) = (F64(@bedding.strike + 90).to_radians(), F64(@bedding.dip).to_radians())
+  upper = vec3(dip.sin() * toward.sin(), dip.sin() * toward.cos(), dip.cos())
+  match @way_up else panic("the way up wasn't recorded") {
+    :normal => upper
+    :overturned => upper * -1.0
+  }
+}
+
+// The top is found from three points of the rough surface, and not from its normal.
+test "on a leaning fold, each station tells which way the rough bed's top faces" (
+  axis: Line,
+  lean: Lean,
+  seed: u64,
+) {
+  fold = Fold {
+    axis,
+    wavelength: 100.0,
+    amplitude: each(1.0, 40.0, 150.0),
+    roughness: each(0.0, 5.0, 30.0),
+    lean: Lean { ..lean, dip: max(lean.dip, axis.plunge) },
+  }
+
+  layer = Surface.new(fold, seed)
+  places = measure(upright, 20, seed).map(station => station.position.xy() / upright.wavelength)
+  for index, station in measure(fold, 20, seed) {
+    (x, y, step) = (places[index].x, places[index].y, 1e-8)
+    across = layer.spot(x + step, y).position - layer.spot(x - step, y).position
+    along = layer.spot(x, y + step).position - layer.spot(x, y - step).position
+    top = across.cross(along)
+    expect (station.position - layer.spot(x, y).position).length() < 1e-7
+    expect station.top().dot(top) / top.length() >= 0.71.to_radians().cos()
+  }
+}
+
 test "a fold that's scaled gives the same readings, at scaled positions" (
   axis: Line,
   roughness: Roughness,
@@ -71,11 +108,13 @@ test "a seed repeats its stations, and asking for more keeps the first ones" (
 
 test "the most extreme settings can be measured" {
   (wavelength, amplitude) = each((0.001, 0.001), (0.001, 1e4), (0.1, 1e6), (1e6, 0.001), (1e6, 1e6))
+  plunge = each(0, 90)
   fold = Fold {
-    axis: Line { trend: 359, plunge: each(0, 90) },
+    axis: Line { trend: 359, plunge },
     wavelength,
     amplitude,
     roughness: each(0.0, 90.0.nextafter(0.0)),
+    lean: each(none, some(Lean { dip: max(plunge, 1), side: :left })),
   }
 
   expect measure(fold, 200, u64.max_value()).all(station => station.position.is_finite())
