@@ -12,13 +12,15 @@ import ./girdle { Gap }
 import ./notebook
 import ./orientation { Azimuth, Inclination, Line }
 import ./stereonet
-import ./surface { Fold, Meters, Roughness, is_low_enough }
+import ./surface { Fold, Lean, Meters, Roughness, Side, is_low_enough }
 import ./survey
 
 // Measures strike and dip on a synthetic fold. Prints a field notebook, and saves a stereonet.
 data Options {
   trend: Azimuth = 40,          // the fold axis's trend, 0 to 359
   plunge: Inclination = 20,     // the fold axis's plunge, 0 to 90
+  axial_dip: Inclination?,      // the axial plane's dip, from the plunge to 90. Adds the way up
+  axial_side: Side?,            // where that plane dips, looking along the trend (right by default)
   wavelength: Meters = 100.0,   // from crest to crest
   amplitude: Meters = 20.0,     // half the height from trough to crest
   roughness: Roughness = 5.0,   // how far bumps typically tilt the bedding
@@ -28,11 +30,16 @@ data Options {
   stereonet: cli.File?,         // save the SVG here instead of in stereonet.svg
 }
   where is_low_enough(amplitude, wavelength),
-    "--amplitude must be at most ten million (10000000) wavelengths"
+    "--amplitude must be at most ten million (10000000) wavelengths",
+    if axial_dip is some(dip) { dip >= plunge },
+    "--axial-dip can't be less than --plunge, since the axial plane holds the axis",
+    axial_side is none or axial_dip is not none, "--axial-side needs --axial-dip"
 
 Options is cli.Cli {
   trend as "--trend DEGREES",
   plunge as "--plunge DEGREES",
+  axial_dip as "--axial-dip DEGREES",
+  axial_side as "--axial-side SIDE",
   wavelength as "--wavelength METERS",
   amplitude as "--amplitude METERS",
   roughness as "--roughness DEGREES",
@@ -56,6 +63,7 @@ fn Options.fold(self) -> Fold {
     wavelength: @wavelength,
     amplitude: @amplitude,
     roughness: @roughness,
+    lean: @axial_dip.map(dip => Lean { dip, side: @axial_side else :right }),
   }
 }
 

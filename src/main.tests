@@ -70,6 +70,8 @@ test "a setting that's out of range is refused by name" with scenarios {
     for name, values in Map.of_pairs([
       ("trend", "-1 360 12.5"),
       ("plunge", "-1 91"),
+      ("axial-dip", "-1 91 45.5"),
+      ("axial-side", "up"),
       ("wavelength", "0 -5 0.0009 1000001 NaN"),
       ("amplitude", "0 -5 0.0009 1000001 1e400"),
       ("roughness", "-0.1 90 NaN"),
@@ -191,6 +193,8 @@ test "the advice for readings with no girdle leads to an exercise" (axis: Line, 
   var options = Options {
     trend: axis.trend,
     plunge: axis.plunge,
+    axial_dip: none,
+    axial_side: none,
     amplitude: each(0.001, 20.0, 1e6),
     roughness: each(0.0, 89.9999),
     stations: each(2, 10),
@@ -204,6 +208,147 @@ test "the advice for readings with no girdle leads to an exercise" (axis: Line, 
     if first.exit_code == 0 { return }
     options.follow(first.stderr)
     expect run_command(options.arguments()).exit_code == 0
+  })
+}
+
+// Expects the notebook of a fold that has an axial dip to end with this table.
+fn expect_way_up_notebook(arguments: Str, columns: Str) {
+  made = run_command(arguments)
+  expect made.exit_code == 0
+  expect made.stdout == """
+    FIELD NOTEBOOK
+    Bedding is in degrees, by the right-hand rule: it dips to the right of the strike.
+    Positions are in meters from the middle of the outcrop.
+    Beds get younger the way they dip, unless they're overturned.
+
+    {columns}
+
+    """
+}
+
+test "an inclined fold's notebook gives each bed's way up" with scenarios {
+  with_tool(() => {
+    arguments = "--trend 125 --plunge 30 --axial-dip 45 --axial-side left --amplitude 40 --stations 6 --seed 15"
+    columns = """
+      Station   East  North     Up  Strike  Dip  Dips toward  Way up
+            1  -31.4   22.1  -28.7     320   64  050 NE       overturned
+            2  -20.7   73.4   50.2     021   32  111 E        normal
+            3  -58.3   10.7   25.4     320   69  050 NE       overturned
+            4  -10.0  -85.3  -87.2     041   29  131 SE       normal
+            5   42.9  -71.5  -20.8     125   86  215 SW       normal
+            6  -19.1    0.2  -20.9     318   63  048 NE       overturned
+      """
+
+    expect_way_up_notebook(arguments, columns)
+  })
+}
+
+test "an axial plane dips to the right by default" with scenarios {
+  with_tool(() => {
+    arguments =
+      "--trend 0 --plunge 0 --axial-dip 50 --amplitude 40 --roughness 0 --stations 6 --seed 3"
+    columns = """
+      Station   East  North     Up  Strike  Dip  Dips toward  Way up
+            1   48.1   28.1    2.0     000   20  090 E        normal
+            2  -19.5    6.8  -64.5     000   04  090 E        normal
+            3  -26.6  -20.1    8.2     000   76  090 E        overturned
+            4  -21.8   43.1  -64.1     000   10  090 E        normal
+            5   48.5  -61.0   79.8     000   81  090 E        overturned
+            6   50.2   36.0   71.9     000   76  090 E        overturned
+      """
+
+    expect_way_up_notebook(arguments, columns)
+  })
+}
+
+test "an axial dip of 90 gives the upright fold, with its way up" with scenarios {
+  with_tool(() => {
+    arguments = "--axial-dip 90 --axial-side left --stations 3 --seed 4"
+    columns = """
+      Station   East  North     Up  Strike  Dip  Dips toward  Way up
+            1    9.1   84.4  -46.8     281   26  011 N        normal
+            2   52.3   80.0  -18.4     238   42  328 NW       normal
+            3  -32.7   46.4  -25.7     357   33  087 E        normal
+      """
+
+    expect_way_up_notebook(arguments, columns)
+  })
+}
+
+test "a recumbent fold has level beds that are overturned" with scenarios {
+  with_tool(() => {
+    arguments = "--plunge 0 --axial-dip 0 --amplitude 3000 --roughness 0 --stations 6 --seed 22"
+    columns = """
+      Station     East   North     Up  Strike  Dip  Dips toward  Way up
+            1  -2335.9  1863.0   98.5     040   03  130 SE       overturned
+            2  -1287.8   981.3  -84.1     000   00  level        normal
+            3  -2319.2  1902.2  -99.7     220   14  310 NW       normal
+            4   -270.8   234.9  -76.9     000   00  level        normal
+            5  -1247.5  1027.6   15.9     000   00  level        normal
+            6  -1651.1  1405.9   87.9     000   00  level        overturned
+      """
+
+    expect_way_up_notebook(arguments, columns)
+  })
+}
+
+test "an axial dip can equal the plunge" with scenarios {
+  with_tool(() => {
+    arguments =
+      "--trend 10 --plunge 40 --axial-dip 40 --amplitude 60 --roughness 0 --stations 5 --seed 5"
+    columns = """
+      Station   East  North     Up  Strike  Dip  Dips toward  Way up
+            1   50.3  -20.6  -45.5     322   48  052 NE       overturned
+            2   29.8   64.3  -18.4     257   42  347 N        normal
+            3  -49.8   55.2  -34.0     217   62  307 NW       normal
+            4  -50.7   57.5  -39.1     197   82  287 W        normal
+            5    3.0  -37.0   -5.8     303   42  033 NE       overturned
+      """
+
+    expect_way_up_notebook(arguments, columns)
+  })
+}
+
+test "a vertical bed is normal, and has its top on the right" with scenarios {
+  with_tool(() => {
+    arguments = "--axial-dip 50 --roughness 0 --stations 6 --seed 2667"
+    columns = """
+      Station   East  North     Up  Strike  Dip  Dips toward  Way up
+            1   83.4   15.4   45.1     220   90  310 NW       normal
+            2    0.8    9.4   16.8     282   22  012 N        normal
+            3   52.5  -20.8   19.9     228   69  318 NW       normal
+            4  -11.7   13.2  -34.0     220   90  310 NW       normal
+            5  -28.7  -25.8   33.5     283   22  013 N        normal
+            6   27.4  -51.8   68.7     039   86  129 SE       overturned
+      """
+
+    expect_way_up_notebook(arguments, columns)
+  })
+}
+
+test "an axial dip is refused just when it's less than the plunge" with scenarios {
+  (arguments, is_allowed) = each(
+    ("--plunge 30 --axial-dip 29", false),
+    ("--plunge 30 --axial-dip 30", true),
+    ("--axial-dip 19 --axial-side left", false),
+    ("--axial-dip 20 --axial-side left", true),
+    ("--plunge 90 --axial-dip 89", false),
+    ("--plunge 90 --axial-dip 90", true),
+  )
+  with_tool(() => {
+    outcome = run_command(arguments)
+    expect outcome.exit_code == if is_allowed { 0 } else { 2 }
+    if is_allowed { return }
+    expect outcome.stdout == "" and read_file("stereonet.svg") is none
+    expect outcome.stderr.contains("--axial-dip") and outcome.stderr.contains("--plunge")
+  })
+}
+
+test "a side with no axial dip is refused, even the default one" with scenarios {
+  with_tool(() => {
+    refused = run_command("--axial-side {each("left", "right")}")
+    expect refused.exit_code == 2 and refused.stdout == "" and read_file("stereonet.svg") is none
+    expect refused.stderr.contains("--axial-side") and refused.stderr.contains("--axial-dip")
   })
 }
 

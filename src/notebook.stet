@@ -10,13 +10,17 @@ const heading = """
   Positions are in meters from the middle of the outcrop.
   """
 
+const way_up_note = "Beds get younger the way they dip, unless they're overturned."
+
 const compass_points: List<Text> = ["N", "NE", "E", "SE", "S", "SW", "W", "NW"]
 
 pub fn write(stations: [Station], wavelength: Meters) -> Text uses nothing {
   places = decimal_places(wavelength)
   var rows: List<List<Text>> = [["Station", "East", "North", "Up", "Strike", "Dip", "Dips toward"]]
+  has_way_up = stations.any(station => station.way_up is not none)
+  if has_way_up { rows[0].push("Way up") }
   for index, station in stations {
-    rows.push([
+    var row: List<Text> = [
       "{index + 1}",
       distance(station.position.x, places),
       distance(station.position.y, places),
@@ -24,11 +28,14 @@ pub fn write(stations: [Station], wavelength: Meters) -> Text uses nothing {
       station.bedding.strike.zero_pad(3),
       station.bedding.dip.zero_pad(2),
       dips_toward(station.bedding),
-    ])
+    ]
+
+    if station.way_up is some(way_up) { row.push(way_up.name) }
+    rows.push(row)
   }
 
   columns = unicode.format_table(rows, [:right, :right, :right, :right, :right, :right])
-  "{heading}\n\n{columns}"
+  if has_way_up { "{heading}\n{way_up_note}\n\n{columns}" } else { "{heading}\n\n{columns}" }
 }
 
 // The shortest wavelength, a millimeter, takes six decimal places.
