@@ -147,7 +147,7 @@ fn nearest_inclination(drop: F64, run: F64) -> Inclination {
   half_degree_slopes.partition_point(slope => slope * run < drop)
 }
 
-fn whole_degrees(radians: F64) -> Int {
+pub fn whole_degrees(radians: F64) -> Int {
   radians.to_degrees().round().to_int() else panic("the angle of a finite vector is finite")
 }
 
