@@ -144,12 +144,11 @@ fn run(options: Options) -> Gap uses files, file_details.resolve_link, Stdout {
 
   fold = options.fold()
   stations = survey.measure(fold, options.stations, options.seed)
-  readings = stations.map(station => station.bedding)
-  fitted = girdle.fit(readings) else fail Failure.no_girdle
+  fitted = girdle.fit(stations.map(station => station.bedding)) else fail Failure.no_girdle
 
   // The notebook takes the most memory to make, so the drawing isn't held meanwhile.
   notes = notebook.write(stations, fold.wavelength)
-  key = stereonet.draw(fold, options.seed, readings, fitted)
+  key = stereonet.draw(fold, options.seed, stations, fitted)
   if notebook_path is some(path)
       and is_replaceable(stereonet_path)
       and not is_pipe_or_device(path) {

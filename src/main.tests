@@ -226,7 +226,12 @@ fn expect_way_up_notebook(arguments: Str, columns: Str) {
     """
 }
 
-test "an inclined fold's notebook gives each bed's way up" with scenarios {
+fn expect_on_key(lines: [Str]) {
+  for line in lines { expect saved_stereonet().contains(">{line}<") }
+}
+
+test "an inclined fold has each bed's way up in its notebook, and its answers on its key"
+    with scenarios {
   with_tool(() => {
     arguments = "--trend 125 --plunge 30 --axial-dip 45 --axial-side left --amplitude 40 --stations 6 --seed 15"
     columns = """
@@ -240,6 +245,13 @@ test "an inclined fold's notebook gives each bed's way up" with scenarios {
       """
 
     expect_way_up_notebook(arguments, columns)
+    expect_on_key([
+      "Overturned: 3",
+      "Axial plane: strike 340°, dip 45°",
+      "Interlimb angle: 43°",
+      "The fold is close, moderately inclined and moderately plunging.",
+      "Axial dip 45°, axial side left",
+    ])
   })
 }
 
@@ -258,6 +270,13 @@ test "an axial plane dips to the right by default" with scenarios {
       """
 
     expect_way_up_notebook(arguments, columns)
+    expect_on_key([
+      "Overturned: 3",
+      "Axial plane: strike 000°, dip 50°",
+      "Interlimb angle: 43°",
+      "The fold is close, moderately inclined and horizontal.",
+      "Axial dip 50°, axial side right",
+    ])
   })
 }
 
@@ -272,6 +291,13 @@ test "an axial dip of 90 gives the upright fold, with its way up" with scenarios
       """
 
     expect_way_up_notebook(arguments, columns)
+    expect_on_key([
+      "Overturned: 0",
+      "Axial plane: strike 040°, dip 90°",
+      "Interlimb angle: 77°",
+      "The fold is open, upright and gently plunging.",
+      "Axial dip 90°, axial side left",
+    ])
   })
 }
 
@@ -289,6 +315,13 @@ test "a recumbent fold has level beds that are overturned" with scenarios {
       """
 
     expect_way_up_notebook(arguments, columns)
+    expect_on_key([
+      "Overturned: 2",
+      "Axial plane: strike 000°, dip 00°",
+      "Interlimb angle: 1°",
+      "The fold is isoclinal, recumbent and horizontal.",
+      "Axial dip 0°, axial side right",
+    ])
   })
 }
 
@@ -306,6 +339,13 @@ test "an axial dip can equal the plunge" with scenarios {
       """
 
     expect_way_up_notebook(arguments, columns)
+    expect_on_key([
+      "Overturned: 2",
+      "Axial plane: strike 280°, dip 40°",
+      "Interlimb angle: 30°",
+      "The fold is close, moderately inclined and moderately plunging.",
+      "Axial dip 40°, axial side right",
+    ])
   })
 }
 
@@ -323,6 +363,13 @@ test "a vertical bed is normal, and has its top on the right" with scenarios {
       """
 
     expect_way_up_notebook(arguments, columns)
+    expect_on_key([
+      "Overturned: 1",
+      "Axial plane: strike 022°, dip 50°",
+      "Interlimb angle: 77°",
+      "The fold is open, moderately inclined and gently plunging.",
+      "Axial dip 50°, axial side right",
+    ])
   })
 }
 

@@ -1,10 +1,12 @@
 // Draws the stereonet, which is the exercise's answer key, as SVG. The origin is the net's center.
 import markup
 import extra/space
+import ./classification { classify }
 import ./girdle { Gap, Girdle }
-import ./orientation { Line, Plane, opposite }
+import ./orientation { Line, Plane, WayUp, opposite }
 import ./projection { Point, great_circle, project, radius, small_circle }
-import ./surface { Fold }
+import ./surface { Fold, Lean }
+import ./survey { Station }
 
 // The projection's units are hundredths of a pixel, so two decimals print a point exactly.
 const units_per_pixel = 100.0
@@ -17,21 +19,23 @@ const digit_width = 0.64
 const pole_color = "#22303c"
 const true_color = "#0072b2"
 const fitted_color = "#d55e00"
+const axial_color = "#009e73"
 
-pub fn draw(fold: Fold, seed: u64, readings: [Plane], fitted: Girdle) -> Text uses nothing {
+pub fn draw(fold: Fold, seed: u64, stations: [Station], fitted: Girdle) -> Text uses nothing {
+  height = if fold.lean is none { 900 } else { 996 }  // A leaning fold has a longer legend.
   svg: Html = """
-    <svg xmlns="http://www.w3.org/2000/svg" width="760" height="900" viewBox="-380 -420 760 900" font-family="sans-serif" font-size="15" fill="{pole_color}">
+    <svg xmlns="http://www.w3.org/2000/svg" width="760" height="{height}" viewBox="-380 -420 760 {height}" font-family="sans-serif" font-size="15" fill="{pole_color}">
     <title>Poles to bedding</title>
-    <rect x="-380" y="-420" width="760" height="900" fill="white"/>
+    <rect x="-380" y="-420" width="760" height="{height}" fill="white"/>
     <text y="-382" text-anchor="middle" font-size="22" font-weight="bold">Poles to bedding</text>
     <text y="-358" text-anchor="middle">Equal area, lower hemisphere</text>
     {net()}
     <g id="poles">
-    {readings.map(reading => pole_marker(plot(reading.pole())))}</g>
+    {stations.map(station => pole_marker(plot(station.bedding.pole()), station.way_up))}</g>
     <g id="girdle">{girdle_line(pixels(great_circle(fitted.plane)))}</g>
-    <g id="true-axis">{ends(fold.axis).map(end => true_marker(end))}</g>
+    {axial_plane(fold)}<g id="true-axis">{ends(fold.axis).map(end => true_marker(end))}</g>
     <g id="recovered-axis">{ends(fitted.axis).map(end => recovered_marker(end))}</g>
-    {legend(fold, seed, readings.size, fitted)}
+    {legend(fold, seed, stations, fitted)}
     </svg>
 
     """
@@ -94,7 +98,15 @@ fn net() -> Html {
     """
 }
 
-fn pole_marker(at: Pixel) -> Html {
+fn pole_marker(at: Pixel, way_up: WayUp?) -> Html {
+  // A hollow pole is larger, so that it still looks hollow where a filled one is in the same place.
+  if way_up == :overturned {
+    return """
+      <circle cx="{number(at.x)}" cy="{number(at.y)}" r="4.8" fill="none" stroke="{pole_color}" stroke-width="1.2"/>
+
+      """
+  }
+
   """
     <circle cx="{number(at.x)}" cy="{number(at.y)}" r="3.2" fill-opacity="0.7"/>
 
@@ -104,6 +116,18 @@ fn pole_marker(at: Pixel) -> Html {
 fn girdle_line(path: [Pixel]) -> Html {
   """
     <polyline points="{coordinates(path)}" fill="none" stroke="{fitted_color}" stroke-width="2"/>
+    """
+}
+
+fn axial_plane(fold: Fold) -> Html {
+  if fold.lean is none { return "" }
+  "<g id=\"axial-plane\">{axial_line(pixels(great_circle(classify(fold).axial_plane)))}</g>\n"
+}
+
+// This is wider than the primitive circle and goes over it, so that a level plane shows.
+fn axial_line(path: [Pixel]) -> Html {
+  """
+    <polyline points="{coordinates(path)}" fill="none" stroke="{axial_color}" stroke-width="3" stroke-dasharray="9 6"/>
     """
 }
 
@@ -120,33 +144,60 @@ fn recovered_marker(at: Pixel) -> Html {
     """
 }
 
-fn legend(fold: Fold, seed: u64, pole_count: Int, fitted: Girdle) -> Html {
-  symbol = Pixel { x: 0.0, y: 0.0 }
-  stroke = girdle_line([Pixel { x: -12.0, y: 0.0 }, Pixel { x: 12.0, y: 0.0 }])
+// Where a marker or a line goes in its entry of the legend.
+const symbol_place = Pixel { x: 0.0, y: 0.0 }
+const symbol_path = [Pixel { x: -12.0, y: 0.0 }, Pixel { x: 12.0, y: 0.0 }]
+
+fn legend(fold: Fold, seed: u64, stations: [Station], fitted: Girdle) -> Html {
+  gap = fitted.gap_from(fold.axis)
+  rest: Html = match fold.lean {
+    some(lean) => leaning_legend(fold, lean, seed, stations, gap)
+    none => "{sentence(438, verdict(gap))}\n{settings_line(462, settings(fold, seed))}"
+  }
+
   """
     <g id="legend">
-    {legend_entry(-335, 370, pole_marker(symbol), "Poles to bedding: {pole_count}")}
-    {legend_entry(-335, 400, stroke, "Best-fit girdle: {fitted.plane}")}
-    {legend_entry(30, 370, true_marker(symbol), "True axis: {fold.axis}")}
-    {legend_entry(30, 400, recovered_marker(symbol), "Recovered axis: {fitted.axis}")}
-    <text y="438" text-anchor="middle">{verdict(fitted.gap_from(fold.axis))}</text>
-    {settings_line(fold, seed)}
+    {legend_entry(-335, 370, pole_marker(symbol_place, :normal), "Poles to bedding: {stations.size}")}
+    {legend_entry(-335, 400, girdle_line(symbol_path), "Best-fit girdle: {fitted.plane}")}
+    {legend_entry(30, 370, true_marker(symbol_place), "True axis: {fold.axis}")}
+    {legend_entry(30, 400, recovered_marker(symbol_place), "Recovered axis: {fitted.axis}")}
+    {rest}
     </g>
     """
 }
+
+// Returns what comes below the first four entries, for a fold that was given a lean.
+fn leaning_legend(fold: Fold, lean: Lean, seed: u64, stations: [Station], gap: Gap) -> Html {
+  overturned = stations.count(station => station.way_up == :overturned)
+  answers = classify(fold)
+  """
+    {legend_entry(-335, 430, pole_marker(symbol_place, :overturned), "Overturned: {overturned}")}
+    {legend_entry(30, 430, axial_line(symbol_path), "Axial plane: {answers.axial_plane}")}
+    {sentence(468, verdict(gap))}
+    {sentence(492, "Interlimb angle: {answers.interlimb_angle}°")}
+    {sentence(516, "The fold is {answers}.")}
+    {settings_line(540, settings(fold, seed))}
+    {settings_line(558, "Axial dip {lean.dip}°, axial side {lean.side.name}")}
+    """
+}
+
+fn sentence(y: Int, words: Html) -> Html { "<text y=\"{y}\" text-anchor=\"middle\">{words}</text>" }
 
 fn verdict(gap: Gap) -> Html {
   if not gap.is_too_wide() { return "The two axes are {gap} apart." }
   "The two axes are {gap} apart, so these readings don't give back the fold."
 }
 
-// Every digit is needed to make the exercise again, so a long line is made smaller to fit the page.
-fn settings_line(fold: Fold, seed: u64) -> Html {
+fn settings(fold: Fold, seed: u64) -> Text {
   shape = "Wavelength {fold.wavelength} m, amplitude {fold.amplitude} m"
-  settings = "{shape}, roughness {fold.roughness}°, seed {seed}"
-  font_size = min(13.0, (text_room / (F64(settings.char_count()) * digit_width)).floor())
+  "{shape}, roughness {fold.roughness}°, seed {seed}"
+}
+
+// Every digit is needed to make the exercise again, so a long line is made smaller to fit the page.
+fn settings_line(y: Int, words: Str) -> Html {
+  font_size = min(13.0, (text_room / (F64(words.char_count()) * digit_width)).floor())
   """
-    <text y="462" text-anchor="middle" font-size="{font_size}" fill="#5b6770">{settings}</text>
+    <text y="{y}" text-anchor="middle" font-size="{font_size}" fill="#5b6770">{words}</text>
     """
 }
 

@@ -1,8 +1,15 @@
+import vectors { vec3 }
+import ./surface { Side }
+
 const readings = [Plane { strike: 270, dip: 45 }, Plane { strike: 0, dip: 45 }]
+
+fn stations_with(planes: [Plane]) -> List<Station> {
+  planes.map(bedding => Station { position: vec3(0.0, 0.0, 0.0), bedding })
+}
 
 fn drawing(axis: Line, planes: [Plane]) -> Text {
   fold = Fold { axis, wavelength: 100.0, amplitude: 2.5, roughness: 0.0 }
-  draw(fold, 7, planes, girdle.fit(planes) else panic("these planes have a girdle"))
+  draw(fold, 7, stations_with(planes), girdle.fit(planes) else panic("these planes have a girdle"))
 }
 
 // Returns what's in the group with this id.
@@ -59,7 +66,12 @@ test "every possible pole is written within the circle, where the textbook formu
   // All of the planes together favor no one girdle, so the drawing is given another.
   axis = Line { trend: 0, plunge: 0 }
   fold = Fold { axis, wavelength: 100.0, amplitude: 2.5, roughness: 0.0 }
-  svg = draw(fold, 7, planes, girdle.fit(readings) else panic("these planes have a girdle"))
+  svg = draw(
+    fold,
+    7,
+    stations_with(planes),
+    girdle.fit(readings) else panic("these planes have a girdle"),
+  )
   markers = group(svg, "poles").trim().lines()
   expect markers.size == planes.size
   for index, plane in planes {
@@ -97,4 +109,31 @@ test "the legend gives the answer and the settings" {
   expect svg.contains(">Recovered axis: trend 045°, plunge 35°<")
   expect svg.contains(">The two axes are 30.0° apart, so these readings don't give back the fold.<")
   expect svg.contains(">Wavelength 100 m, amplitude 2.5 m, roughness 0°, seed 7<")
+}
+
+fn leaning_drawing(lean: Lean, ways_up: [WayUp]) -> Text {
+  axis = Line { trend: 0, plunge: 0 }
+  fold = Fold { axis, wavelength: 100.0, amplitude: 2.5, roughness: 0.0, lean }
+  stations =
+    ways_up.map(way_up => Station { position: vec3(0.0, 0.0, 0.0), bedding: readings[0], way_up })
+  draw(fold, 7, stations, girdle.fit(readings) else panic("these planes have a girdle"))
+}
+
+test "just the overturned beds have hollow poles, which the legend counts" (
+  lean: Lean,
+  ways_up: List<WayUp>,
+) {
+  svg = leaning_drawing(lean, ways_up)
+  markers = group(svg, "poles").trim().lines()
+  expect markers.all(marker => marker.starts_with(`<circle cx="0.00" cy="162.35"`))
+  expect markers.map(marker => marker.contains(`fill="none"`))
+    == ways_up.map(way_up => way_up == :overturned)
+  expect svg.contains(">Poles to bedding: {ways_up.size}<")
+  expect svg.contains(">Overturned: {ways_up.count(way_up => way_up == :overturned)}<")
+}
+
+test "the axial plane is dashed, and bows toward its side" {
+  (side, middle) = each((Side.right, " 162.35,0.00 "), (:left, " -162.35,0.00 "))
+  trace = group(leaning_drawing(Lean { dip: 45, side }, []), "axial-plane")
+  expect trace.contains(middle) and trace.contains(" stroke-dasharray=")
 }
