@@ -6,7 +6,7 @@ import random
 import re
 import subprocess
 from itertools import combinations
-from math import acos, atan2, cos, degrees, dist, hypot, radians, sin, sqrt
+from math import acos, atan, atan2, cos, degrees, dist, hypot, radians, sin, sqrt, tau
 from xml.etree import ElementTree
 
 
@@ -17,6 +17,10 @@ def line(trend, plunge):
 
 def dot(a, b):
     return sum(p * q for p, q in zip(a, b))
+
+
+def cross(a, b):
+    return [a[i - 2] * b[i - 1] - a[i - 1] * b[i - 2] for i in range(3)]
 
 
 def best_axis(poles):
@@ -71,7 +75,7 @@ def check_net():
     for polyline in svg.iterfind(".//{*}polyline"):
         path = points(polyline)
         if polyline.get("stroke"):
-            continue  # This is the girdle, or its symbol in the legend.
+            continue  # This is the girdle or the axial plane, or its symbol in the legend.
         if len(path) == 2:
             ticks.append(round(degrees(atan2(path[1][0], -path[1][1]))) % 360)
             continue
@@ -86,7 +90,7 @@ def check_net():
     assert sorted(meridians) == sorted(parallels) == list(range(10, 180, 10))
 
 
-def check_symbols():
+def check_symbols(is_leaning=False):
     """Each line of the legend has the symbol that's used for it on the net."""
 
     def look(symbol):
@@ -95,12 +99,17 @@ def check_symbols():
 
     svg = ElementTree.parse("stereonet.svg").getroot()
     entries = svg.findall(".//*[@id='legend']/{*}g")
-    assert {label.text.split(":")[0]: look(symbol) for symbol, label in entries} == {
-        "Poles to bedding": look(svg.find(".//*[@id='poles']")[0]),
+    poles = svg.find(".//*[@id='poles']")
+    used = {
+        "Poles to bedding": look(next(each for each in poles if each.get("fill") != "none")),
         "Best-fit girdle": look(svg.find(".//*[@id='girdle']")[0]),
         "True axis": look(svg.find(".//*[@id='true-axis']")[0]),
         "Recovered axis": look(svg.find(".//*[@id='recovered-axis']")[0]),
     }
+    if is_leaning:
+        used["Overturned"] = look(next(each for each in poles if each.get("fill") == "none"))
+        used["Axial plane"] = look(svg.find(".//*[@id='axial-plane']")[0])
+    assert {label.text.split(":")[0]: look(symbol) for symbol, label in entries} == used
 
 
 def text_width(text, font_size):
@@ -150,7 +159,7 @@ def check_warning(recovered, true, legend, errors):
 def check(count, arguments):
     command = [os.environ["PROGRAM"], "--stations", str(count), *arguments.split()]
     result = subprocess.run(command, check=True, capture_output=True, encoding="utf-8")
-    rows = result.stdout.splitlines()[5:]
+    rows = result.stdout.splitlines()[6 if "--axial-dip" in arguments else 5 :]
     svg = ElementTree.parse("stereonet.svg").getroot()
     dots = svg.find(".//*[@id='poles']")
     radius = float(svg.find(".//*[@id='primitive']").get("r"))
@@ -187,6 +196,50 @@ def check(count, arguments):
     places = [(float(ring.get("cx")), float(ring.get("cy"))) for ring in rings]
     check_axis(places, int(trend), int(plunge), radius)
     check_warning(recovered, line(int(trend), int(plunge)), legend, result.stderr)
+    return rows, svg
+
+
+def check_leaning(count, trend, plunge, dip, side, amplitude, roughness):
+    """Checks what an axial dip adds, on a fold whose wavelength is 100 m."""
+    fold = f"--trend {trend} --plunge {plunge} --amplitude {amplitude} --roughness {roughness}"
+    rows, svg = check(count, f"{fold} --axial-dip {dip} --axial-side {side}")
+    legend = " ".join(svg.itertext())
+    ways_up = [row.split()[-1] for row in rows]
+    is_hollow = [marker.get("fill") == "none" for marker in svg.find(".//*[@id='poles']")]
+    assert ways_up == ["overturned" if each else "normal" for each in is_hollow], fold
+    assert f"Overturned: {sum(is_hollow)} " in legend
+    assert f"Axial dip {dip}°, axial side {side} " in legend
+    assert f"Interlimb angle: {180 - 2 * degrees(atan(tau * amplitude / 100)):.0f}°" in legend
+
+    # The direction across the fold is the axial plane's normal, so its height gives the dip.
+    axis, level = line(trend, plunge), line(trend + 90, 0)
+    sine = 0 if dip == 90 else cos(radians(dip)) / cos(radians(plunge))
+    sine *= 1 if side == "right" else -1
+    across = [p * sqrt(1 - sine**2) + q * sine for p, q in zip(level, cross(level, axis))]
+    crest = cross(across, axis)
+
+    strike = int(re.search(rf"Axial plane: strike (\d{{3}})°, dip {dip:02}°", legend)[1])
+    pole = line(strike - 90, 90 - dip)
+    assert abs(dot(pole, across)) >= cos(radians(0.5)), fold
+    trace, primitive = svg.find(".//*[@id='axial-plane']")[0], svg.find(".//*[@id='primitive']")
+    check_girdle(points(trace), pole, dip == 0, float(primitive.get("r")))
+
+    # The dashes show even on the primitive circle, since they're wider and drawn over it.
+    order = list(svg.iter())
+    assert trace.get("stroke-dasharray") and order.index(trace) > order.index(primitive)
+    assert float(trace.get("stroke-width")) > float(primitive.get("stroke-width"))
+
+    for row in rows if roughness == 0 else []:
+        *position, strike, bed_dip = map(float, row.split()[1:6])
+        sign = 1 if row.endswith("overturned") else -1
+        top = [sign * part for part in line(strike - 90, 90 - bed_dip)]
+        assert bed_dip < 90 or row.endswith("normal"), row
+
+        # Positions are rounded by under 0.1 m, which leaves a small range for the layer's slope.
+        phases = [tau * (dot(position, across) + error) / 100 for error in (-0.1, 0, 0.1)]
+        tilts = [degrees(atan(tau * amplitude / 100 * sin(phase))) for phase in phases]
+        tilt = degrees(atan2(dot(top, across), dot(top, crest)))
+        assert min(tilts) - 0.71 <= tilt <= max(tilts) + 0.71, (fold, row)
 
 
 check(50, "")
@@ -208,7 +261,9 @@ check(50, f"--wavelength {100 / 3} --amplitude {20 / 3} --roughness {22 / 3} --s
 
 # These are the longest that the settings can be, and then settings of every length.
 small, tiny = 0.0012345678901234567, 0.0000012345678901234567
-check(50, f"--wavelength {small} --amplitude {small} --roughness {tiny} --seed {2**64 - 1}")
+longest = f"--wavelength {small} --amplitude {small} --roughness {tiny} --seed {2**64 - 1}"
+check(50, longest)
+check(50, f"{longest} --plunge 45 --axial-dip 45 --axial-side right")
 draw = random.Random(1)
 for _ in range(100):
     wavelength = 10 ** draw.uniform(-2, 5)
@@ -220,3 +275,16 @@ for _ in range(100):
     shape = " ".join(f"--{name} {value:.{draw.randint(1, 17)}g}" for name, value in numbers.items())
     axis = f"--trend {draw.randint(0, 359)} --plunge {draw.randint(0, 90)}"
     check(50, f"{axis} {shape} --seed {draw.getrandbits(draw.randint(1, 64))}")
+
+check_leaning(300, 125, 30, 45, "left", 40, 5)
+check_net()
+check_symbols(is_leaning=True)
+check_leaning(300, 0, 45, 45, "left", 300, 0)  # This has the longest names.
+for side in "right", "left":
+    check_leaning(300, 40, 0, 0, side, 3000, 0)
+    check_leaning(300, 40, 0, 90, side, 3000, 0)
+    check_leaning(300, 359, 90, 90, side, 20, 0)
+for _ in range(100):
+    plunge, dip = sorted([draw.randint(0, 90), draw.randint(0, 90)])
+    side, amplitude = draw.choice(["right", "left"]), 10 ** draw.uniform(0.5, 3)
+    check_leaning(100, draw.randint(0, 359), plunge, dip, side, amplitude, draw.choice([0, 15]))

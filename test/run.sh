@@ -44,6 +44,9 @@ done
 "$PROGRAM" --stations 1000000 --notebook saved.txt --stereonet key.svg
 test "$(wc -l < saved.txt)" -eq 1000005
 grep -q "Poles to bedding: 1000000<" key.svg
+"$PROGRAM" --stations 1000000 --axial-dip 20 --notebook saved.txt --stereonet key.svg
+test "$(wc -l < saved.txt)" -eq 1000006
+grep -q "Overturned: $(grep -c " overturned$" saved.txt)<" key.svg
 
 # The warning comes after the whole notebook, and not at all if the notebook is lost.
 poor="--roughness 20 --stations 6 --seed 141"
