@@ -3,7 +3,8 @@
 Makes structural geology exercises that have a known answer. It builds a folded layer, roughens it,
 and measures strike and dip at random stations. You get a field notebook for the students, and an
 answer key: a lower-hemisphere equal-area stereonet, in SVG, with the poles, the best-fit girdle,
-and the true and recovered fold axes. Strikes follow the right-hand rule.
+and the true and recovered fold axes. Strikes follow the right-hand rule. The fold is upright,
+unless you give its axial plane a dip.
 
 ## Running it
 
@@ -29,10 +30,12 @@ This saves both, for a fold of your own:
 |-|-|-|
 | `--trend` | 40 | The axis's trend, in whole degrees from 0 to 359 |
 | `--plunge` | 20 | Its plunge, in whole degrees from 0 to 90 |
+| `--axial-dip` | none | The axial plane's dip, in whole degrees from the plunge to 90. See below |
+| `--axial-side` | right | `right` or `left`: the side that it dips toward, as you look along the trend. It needs `--axial-dip` |
 | `--wavelength` | 100 | Meters from crest to crest, from 0.001 to 1000000 |
 | `--amplitude` | 20 | Half the height from trough to crest, in the same range, and at most ten million wavelengths |
 | `--roughness` | 5 | Degrees by which bumps typically tilt the bedding, from 0 (smooth) to under 90 |
-| `--stations` | 50 | How many readings to take, from 2 to 1000000. A million take about 2 s and 440 MB |
+| `--stations` | 50 | How many readings to take, from 2 to 1000000. A million take about 2 s and 440 MB, or 3 s and 600 MB with `--axial-dip` |
 | `--seed` | 1 | A whole number, 0 or more, that chooses the bumps and the stations |
 | `--notebook` | printed | Where to save the notebook |
 | `--stereonet` | stereonet.svg | Where to save the stereonet |
@@ -58,6 +61,32 @@ both outputs are written, you get this line on standard error:
 
     outcrop: warning: the recovered axis is 10.1° from the true one. Try more stations, less roughness or an amplitude nearer a quarter of the wavelength
 
+## Inclined, overturned and recumbent folds
+
+`--axial-dip` turns the same fold about its axis, so that its crest swings away from the chosen
+side. The plane holds the axis, so a recumbent fold needs a `--plunge` under 10 too.
+
+    tmp/main --trend 125 --plunge 30 --axial-dip 45 --axial-side left --amplitude 40 \
+      --stations 6 --seed 15
+
+The notebook gains a last column, `Way up`, which is `overturned` where the bed's top faces downward
+and otherwise `normal`. The key draws those beds' poles hollow, and the true axial plane as a dashed
+great circle. It also gives these answers, which `--axial-dip 90` gets you for an upright fold:
+
+    Overturned: 3
+    Axial plane: strike 340°, dip 45°
+    Interlimb angle: 43°
+    The fold is close, moderately inclined and moderately plunging.
+
+The interlimb angle is the smooth fold's, between its limbs at their inflection points. The names go
+by the whole degrees shown:
+
+| Angle | Names, each from its first degree |
+|-|-|
+| Interlimb angle | isoclinal 0, tight 10, close 30, open 70, gentle 120 |
+| Axial dip | recumbent 0, gently inclined 10, moderately inclined 30, steeply inclined 60, upright 80 |
+| True plunge | horizontal 0, gently plunging 10, moderately plunging 30, steeply plunging 60, vertical 80 |
+
 ## What's proved, and what's tested
 
 Proved:
@@ -71,6 +100,11 @@ Proved:
   them, and that the girdle fits the poles, are only tested.
 - Every fold that's built has passed the check that it's at most ten million wavelengths tall. That
   the check draws its line just there is only tested.
+- No fold is built with an axial dip that's less than its plunge. The message is only tested.
+- Every station has a way up if the fold has an axial dip, and none has otherwise. A bed's strike,
+  dip and way up together give back exactly the whole-degree direction of its top that they were
+  made from. A vertical bed is then `normal`, and a level one has strike 000. Finding that direction
+  on the surface, rounding it and printing the row are only tested.
 - No survey is asked for more than a million stations. The message for more is only tested.
 - The number of decimal places that's chosen for a wavelength resolves a thousandth of it. That the
   notebook uses that number is only tested.
@@ -88,6 +122,7 @@ survey, the fit, the notebook's text and the drawing depend on nothing but their
 
 Checked at run time, since the prover can't follow trigonometry. A failure would stop the command:
 - A direction that's rounded to whole degrees is finite and isn't zero, and its bearing is finite.
+  So is the interlimb angle.
 - A direction that's projected is level or points down, and its length is at most 1. Its place on
   the net is finite.
 
@@ -99,9 +134,16 @@ Only tested:
 - The readings are those of the rough surface that the seed chooses, to the nearest degree. The
   surface's tilt is checked for amplitudes from 0.01 to 1.5 wavelengths, and a roughness up to 30°.
   The bumps' own slopes are checked to 0.1°, up to ten million wavelengths and a roughness of 80°.
-- Six exercises, including the two above, keep the notebooks that they have today. All but the first
-  above are checked for their recovered axes too. Two keys keep all of their bytes, apart from the
-  words that warn of a poor exercise.
+- An axial dip turns the rough fold as one piece, with its crest away from the chosen side. Each
+  reading then gives the way that the rough bed's top faces to 0.71°, over the same range of sizes
+  and roughness as the tilt. Its pole is hollow exactly when its row says `overturned`.
+- For every plunge, axial dip and side, at three trends, the key's axial plane holds the axis and
+  bisects the smooth limbs to half a degree. The interlimb angle is that of the smooth surface, and
+  every whole degree has the right name.
+- Six upright exercises, including the first two above, keep the notebooks that they have today. All
+  but the very first are checked for their recovered axes too. Two keys keep all of their bytes,
+  apart from the words that warn of a poor exercise. Six exercises with an axial dip, including the
+  one above, keep their notebooks and the four answers on their keys.
 - The girdle is the least-squares fit to the notebook's readings, to the nearest degree.
 - A smooth fold gives back its axis within the bound in rule 5 of NOTES.md, for amplitudes from
   0.001 to 100 wavelengths, and 2 to 200 stations. With 200 stations and the default shape, it's
@@ -111,6 +153,6 @@ Only tested:
 - A missing folder, a folder in a file's place, no permission, a full disk or two names for one file
   leaves both files as they were, and no stray one. After a kill or a failing disk, each file is
   whole, and the stereonet is only new if the notebook is.
-- The drawing has the notebook's poles, and its girdle, axes and symbols agree with its legend, as a
-  separate program checks. Its grid and its compass letters are where they belong. Its text fits on
-  the page, going by estimated widths for a wide font.
+- The drawing has the notebook's poles, and its girdle, axes, axial plane and symbols agree with its
+  legend, as a separate program checks. Its grid and its compass letters are where they belong. Its
+  text fits on the page, going by estimated widths for a wide font.
