@@ -1,7 +1,13 @@
 # Notes
 
 ## Open questions
-None.
+- **With `--axial-dip`, should a vertical bed's dip direction still be the one under 180?** The
+  ticket for `--notation` asks for that of every vertical bed, but it would break rule 9. A bed that
+  reads `90/310  normal` gets younger toward 310, and `90/130  normal` says the opposite. Writing
+  `90/130  overturned` would need a hollow pole, and the key has to be the same in either notation.
+  So rule 9 is kept: with `--axial-dip`, a vertical bed has the direction that its top faces, even
+  if that's 180 or more. To have both, the `Way up` column would need new words, such as `top NW`.
+  To see it, run `--notation dip-direction --axial-dip 50 --roughness 0 --stations 6 --seed 2667`.
 
 ## Rules that must always hold
 1. Every strike is a whole number from 0 to 359, and every dip is from 0 to 90.
@@ -26,7 +32,12 @@ None.
    within 0.71°, and its pole is hollow exactly when it says `overturned`.
 10. The key's axial plane is the fold's own: to half a degree, it holds the true axis and bisects
     the smooth limbs.
-11. Without `--axial-dip`, every notebook and key is byte for byte what it was before that option.
+11. Without `--axial-dip`, every key, and every notebook in `strike` notation, is byte for byte what
+    it was before that option.
+12. In either notation, a station has the same position and the same plane of bedding. The key, the
+    warning and the exit code are the same too.
+13. Without `--notation`, or with `strike`, every notebook and key is byte for byte what it was
+    before that option.
 
 ## Other rules
 - The notebook leaves out the fold's settings, both axes and any warning, so that it can be handed
@@ -53,6 +64,8 @@ None.
   and a vertical bed may have either of its two strikes.
 - With it, a bed whose dip is written as 90 is `normal`, and takes the strike that has its top on
   the right. A level bed can be `overturned`. The fit and the warning ignore the way up.
+- In `dip-direction` notation, a level bed is `00/000`. A bed whose dip is written as 90 has the
+  direction that's under 180, or with `--axial-dip`, the one that its top faces.
 - The key's axial plane has strike 000 if it's level, and the trend if it's vertical. It's drawn as
   it's written, in whole degrees.
 - The key's count of poles includes the overturned ones. A hollow pole is a little larger than a
