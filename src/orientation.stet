@@ -136,6 +136,28 @@ spec fn top_elevation(plane: Plane, way_up: WayUp) -> Int {
   if way_up == :normal { 90 - plane.dip } else { plane.dip - 90 }
 }
 
+// Returns the direction that goes with a bed's dip, when it's written with no strike.
+pub fn Plane.written_direction(self, way_up: WayUp?) -> Azimuth {
+  claim never panics
+  claim if @dip == 0 { result == 0 }
+  claim if @dip == 90 and way_up is none { result < 180 }
+
+  // A student who turns it into a strike gets this plane. A vertical one has two strikes.
+  claim if 0 < @dip < 90 { strike_of(result) == @strike }
+  claim if @dip == 90 { (strike_of(result) - @strike).abs() is 0 | 180 }
+
+  // That student is never misled about which way the bed's top faces.
+  claim if @dip > 0 and way_up is some(way) {
+    top_bearing(Plane { strike: strike_of(result), dip: @dip }, way) == top_bearing(self, way)
+  }
+
+  if @dip == 0 { return 0 }
+  direction = dip_direction_of(@strike)
+
+  // Two readings of one wall look alike, unless the direction has to show where its top is.
+  if @dip == 90 and way_up is none { direction % 180 } else { direction }
+}
+
 // The slopes of 0.5°, 1.5° and so on up to 89.5°, where rounding goes from one degree to the next.
 const half_degree_slopes = List.filled_by(90, degrees => (F64(degrees) + 0.5).to_radians().tan())
 

@@ -71,3 +71,21 @@ test "a bed whose dip rounds to 90 is normal, and has its top on the right" {
   expect bed_facing(vec3(-1.0, 0.0, up)) == (Plane { strike: 180, dip: 90 }, :normal)
   expect bed_facing(vec3(1.0, 0.0, -0.0088)) == (Plane { strike: 180, dip: 89 }, :overturned)
 }
+
+test "a level bed's direction is written as 0, whatever its strike and way up" {
+  way_up: WayUp? = each(none, some(:normal), some(:overturned))
+  expect Plane { strike: each(0, 40, 270), dip: 0 }.written_direction(way_up) == 0
+}
+
+test "a vertical bed's direction is under 180, and a dip of 89 keeps its own" {
+  (strike, own, under_180) =
+    each((171, 261, 81), (351, 81, 81), (90, 180, 0), (270, 0, 0), (89, 179, 179), (269, 359, 179))
+  expect Plane { strike, dip: 90 }.written_direction(none) == under_180
+  expect Plane { strike, dip: 89 }.written_direction(none) == own
+}
+
+test "a vertical bed that has a way up is written with the direction that its top faces" {
+  bearing = each(0..360)
+  (bedding, way_up) = bed_facing(Line { trend: bearing, plunge: 0 }.vector())
+  expect (bedding.dip, bedding.written_direction(way_up), way_up) == (90, bearing, :normal)
+}
