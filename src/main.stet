@@ -9,7 +9,7 @@ import file_details
 import io
 import system
 import ./girdle { Gap }
-import ./notebook
+import ./notebook { Notation }
 import ./orientation { Azimuth, Inclination, Line }
 import ./stereonet
 import ./surface { Fold, Lean, Meters, Roughness, Side, is_low_enough }
@@ -17,17 +17,18 @@ import ./survey
 
 // Measures strike and dip on a synthetic fold. Prints a field notebook, and saves a stereonet.
 data Options {
-  trend: Azimuth = 40,          // the fold axis's trend, 0 to 359
-  plunge: Inclination = 20,     // the fold axis's plunge, 0 to 90
-  axial_dip: Inclination?,      // the axial plane's dip, from the plunge to 90. Adds the way up
-  axial_side: Side?,            // where that plane dips, looking along the trend (right by default)
-  wavelength: Meters = 100.0,   // from crest to crest
-  amplitude: Meters = 20.0,     // half the height from trough to crest
-  roughness: Roughness = 5.0,   // how far bumps typically tilt the bedding
+  trend: Azimuth = 40,  // the fold axis's trend, 0 to 359
+  plunge: Inclination = 20,  // the fold axis's plunge, 0 to 90
+  axial_dip: Inclination?,  // the axial plane's dip, from the plunge to 90. Adds the way up
+  axial_side: Side?,  // where that plane dips, looking along the trend (right by default)
+  wavelength: Meters = 100.0,  // from crest to crest
+  amplitude: Meters = 20.0,  // half the height from trough to crest
+  roughness: Roughness = 5.0,  // how far bumps typically tilt the bedding
   stations: StationCount = 50,  // how many readings to take
-  seed: u64 = 1,                // chooses the bumps and the stations
-  notebook: cli.File?,          // save the notebook here instead of printing it
-  stereonet: cli.File?,         // save the SVG here instead of in stereonet.svg
+  seed: u64 = 1,  // chooses the bumps and the stations
+  notation: Notation = :strike,  // how the notebook gives the bedding: strike or dip-direction
+  notebook: cli.File?,  // save the notebook here instead of printing it
+  stereonet: cli.File?,  // save the SVG here instead of in stereonet.svg
 }
   where is_low_enough(amplitude, wavelength),
     "--amplitude must be at most ten million (10000000) wavelengths",
@@ -43,7 +44,8 @@ Options is cli.Cli {
   wavelength as "--wavelength METERS",
   amplitude as "--amplitude METERS",
   roughness as "--roughness DEGREES",
-  stations as "--stations COUNT"
+  stations as "--stations COUNT",
+  notation as "--notation NAME"
 }
 
 type StationCount = Int
@@ -147,7 +149,7 @@ fn run(options: Options) -> Gap uses files, file_details.resolve_link, Stdout {
   fitted = girdle.fit(stations.map(station => station.bedding)) else fail Failure.no_girdle
 
   // The notebook takes the most memory to make, so the drawing isn't held meanwhile.
-  notes = notebook.write(stations, fold.wavelength)
+  notes = notebook.write(stations, fold.wavelength, options.notation)
   key = stereonet.draw(fold, options.seed, stations, fitted)
   if notebook_path is some(path)
       and is_replaceable(stereonet_path)

@@ -77,6 +77,7 @@ test "a setting that's out of range is refused by name" with scenarios {
       ("roughness", "-0.1 90 NaN"),
       ("stations", "-1 0 1"),
       ("seed", "-1 x"),
+      ("notation", "quadrant dip dip_direction Strike"),
     ]) {
       for value in values.words() {
         refused = run_command("--{name}={value}")
@@ -396,6 +397,167 @@ test "a side with no axial dip is refused, even the default one" with scenarios 
     refused = run_command("--axial-side {each("left", "right")}")
     expect refused.exit_code == 2 and refused.stdout == "" and read_file("stereonet.svg") is none
     expect refused.stderr.contains("--axial-side") and refused.stderr.contains("--axial-dip")
+  })
+}
+
+// Expects the notebook to end with this table, when it gives dip directions.
+fn expect_dip_directions(arguments: Str, columns: Str) {
+  var heading = """
+    FIELD NOTEBOOK
+    Bedding is in degrees, as dip/dip direction.
+    Positions are in meters from the middle of the outcrop.
+
+    """
+
+  if arguments.contains("--axial-dip") {
+    heading += "Beds get younger the way they dip, unless they're overturned.\n"
+  }
+
+  made = run_command("--notation dip-direction {arguments}")
+  expect made.exit_code == 0 and made.stdout == "{heading}\n{columns}\n"
+}
+
+test "a notebook can give the bedding as dip and dip direction" with scenarios {
+  with_tool(() => {
+    arguments = "--stations 3"
+    columns = """
+      Station   East  North     Up  Bedding
+            1   29.8  -27.5  -17.1   48/109
+            2    0.6  -21.9   18.4   52/117
+            3  -16.6  -80.7    9.2   39/114
+      """
+
+    expect_dip_directions(arguments, columns)
+  })
+}
+
+test "a level bed is 00/000, and a bed that dips north has the direction 000" with scenarios {
+  with_tool(() => {
+    arguments = "--trend 90 --plunge 0 --roughness 0 --stations 5 --seed 60"
+    columns = """
+      Station   East  North     Up  Bedding
+            1   18.9    4.6   19.2   20/000
+            2  -62.2   72.1   -3.6   51/180
+            3  -49.3   51.2  -19.9   05/180
+            4   58.2  -49.9  -20.0   00/000
+            5   22.4  -50.4  -20.0   02/000
+      """
+
+    expect_dip_directions(arguments, columns)
+  })
+}
+
+test "a vertical bed's direction is under 180, and a dip of 89 keeps its own" with scenarios {
+  with_tool(() => {
+    arguments = "--trend 170 --plunge 5 --amplitude 300 --stations 6 --seed 500"
+    columns = """
+      Station   East  North      Up  Bedding
+            1  -79.7   19.3     6.3   87/256
+            2  -81.8   14.0    62.4   90/081
+            3  -69.2  -58.2    51.5   86/081
+            4   46.1   47.3  -290.0   75/255
+            5  -74.9   27.9  -110.2   90/082
+            6  -70.0   11.0  -139.9   89/251
+      """
+
+    expect_dip_directions(arguments, columns)
+  })
+}
+
+test "a wall that faces south is 90/000" with scenarios {
+  with_tool(() => {
+    arguments = "--trend 90 --plunge 0 --amplitude 5000 --roughness 1 --stations 5 --seed 202"
+    columns = """
+      Station   East  North       Up  Bedding
+            1   37.9  -54.5  -4795.4   89/000
+            2   89.2  -95.9   4835.6   90/000
+            3   74.9   65.5  -2834.3   90/179
+            4   65.0  -67.6  -2257.8   90/000
+            5  -57.4   83.8   2647.0   90/179
+      """
+
+    expect_dip_directions(arguments, columns)
+  })
+}
+
+test "the way up follows the dip and dip direction" with scenarios {
+  with_tool(() => {
+    arguments = "--trend 125 --plunge 30 --axial-dip 45 --axial-side left --amplitude 40 --stations 6 --seed 15"
+    columns = """
+      Station   East  North     Up  Bedding  Way up
+            1  -31.4   22.1  -28.7   64/050  overturned
+            2  -20.7   73.4   50.2   32/111  normal
+            3  -58.3   10.7   25.4   69/050  overturned
+            4  -10.0  -85.3  -87.2   29/131  normal
+            5   42.9  -71.5  -20.8   86/215  normal
+            6  -19.1    0.2  -20.9   63/048  overturned
+      """
+
+    expect_dip_directions(arguments, columns)
+  })
+}
+
+test "a level bed is 00/000 even if it's overturned" with scenarios {
+  with_tool(() => {
+    arguments = "--plunge 0 --axial-dip 0 --amplitude 3000 --roughness 0 --stations 6 --seed 22"
+    columns = """
+      Station     East   North     Up  Bedding  Way up
+            1  -2335.9  1863.0   98.5   03/130  overturned
+            2  -1287.8   981.3  -84.1   00/000  normal
+            3  -2319.2  1902.2  -99.7   14/310  normal
+            4   -270.8   234.9  -76.9   00/000  normal
+            5  -1247.5  1027.6   15.9   00/000  normal
+            6  -1651.1  1405.9   87.9   00/000  overturned
+      """
+
+    expect_dip_directions(arguments, columns)
+  })
+}
+
+// This is rule 9 of NOTES.md. At 90/130, these beds would seem to get younger to the southeast.
+test "with an axial dip, a vertical bed has the direction that its top faces" with scenarios {
+  with_tool(() => {
+    arguments = "--axial-dip 50 --roughness 0 --stations 6 --seed 2667"
+    columns = """
+      Station   East  North     Up  Bedding  Way up
+            1   83.4   15.4   45.1   90/310  normal
+            2    0.8    9.4   16.8   22/012  normal
+            3   52.5  -20.8   19.9   69/318  normal
+            4  -11.7   13.2  -34.0   90/310  normal
+            5  -28.7  -25.8   33.5   22/013  normal
+            6   27.4  -51.8   68.7   86/129  overturned
+      """
+
+    expect_dip_directions(arguments, columns)
+  })
+}
+
+test "strike notation is the default, and leaves a vertical bed its own strike" with scenarios {
+  with_tool(() => {
+    arguments = "--trend 170 --plunge 5 --amplitude 300 --stations 6 --seed 500"
+    made = run_command("--notation strike {arguments}")
+    expect made.exit_code == 0 and made == run_command(arguments)
+    expect made.stdout == """
+      FIELD NOTEBOOK
+      Bedding is in degrees, by the right-hand rule: it dips to the right of the strike.
+      Positions are in meters from the middle of the outcrop.
+
+      Station   East  North      Up  Strike  Dip  Dips toward
+            1  -79.7   19.3     6.3     166   87  256 W
+            2  -81.8   14.0    62.4     171   90  261 W
+            3  -69.2  -58.2    51.5     351   86  081 E
+            4   46.1   47.3  -290.0     165   75  255 W
+            5  -74.9   27.9  -110.2     352   90  082 E
+            6  -70.0   11.0  -139.9     161   89  251 W
+
+      """
+  })
+}
+
+test "the help lists both notations" with scenarios {
+  with_tool(() => {
+    help = run_command("--help").stdout
+    expect help.contains("--notation") and help.contains("strike or dip-direction")
   })
 }
 

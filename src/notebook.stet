@@ -4,37 +4,66 @@ import ./orientation { Azimuth, Plane, dip_direction_of }
 import ./surface { Meters }
 import ./survey { Station }
 
-const heading = """
-  FIELD NOTEBOOK
-  Bedding is in degrees, by the right-hand rule: it dips to the right of the strike.
-  Positions are in meters from the middle of the outcrop.
-  """
+// How the bedding is written.
+pub type Notation = strike | dip_direction
+
+pub Notation is Shown {
+  fn text(self) -> Text { @name.replace("_", "-") }
+}
+
+// As a plain choice on the command line, it would also be accepted with an underscore.
+pub Notation is FromText {
+  misfit = "must be strike or dip-direction"
+
+  fn read(text: Str) -> Notation? { Notation.all.first_where(notation => "{notation}" == text) }
+}
+
+table bedding_note(notation: Notation) -> Str {
+  :strike        => "Bedding is in degrees, by the right-hand rule: it dips to the right of the strike."
+  :dip_direction => "Bedding is in degrees, as dip/dip direction."
+}
+
+const position_note = "Positions are in meters from the middle of the outcrop."
 
 const way_up_note = "Beds get younger the way they dip, unless they're overturned."
 
 const compass_points: List<Text> = ["N", "NE", "E", "SE", "S", "SW", "W", "NW"]
 
-pub fn write(stations: [Station], wavelength: Meters) -> Text uses nothing {
+pub fn write(stations: [Station], wavelength: Meters, notation: Notation) -> Text uses nothing {
   places = decimal_places(wavelength)
-  var rows: List<List<Text>> = [["Station", "East", "North", "Up", "Strike", "Dip", "Dips toward"]]
+  var rows: List<List<Text>> = match notation {
+    :strike => [["Station", "East", "North", "Up", "Strike", "Dip", "Dips toward"]]
+    :dip_direction => [["Station", "East", "North", "Up", "Bedding"]]
+  }
+
   has_way_up = stations.any(station => station.way_up is not none)
   if has_way_up { rows[0].push("Way up") }
   for index, station in stations {
-    var row: List<Text> = [
-      "{index + 1}",
-      distance(station.position.x, places),
-      distance(station.position.y, places),
-      distance(station.position.z, places),
-      station.bedding.strike.zero_pad(3),
-      station.bedding.dip.zero_pad(2),
-      dips_toward(station.bedding),
-    ]
+    number = "{index + 1}"
+    east = distance(station.position.x, places)
+    north = distance(station.position.y, places)
+    up = distance(station.position.z, places)
+    bedding = station.bedding
+    dip = bedding.dip.zero_pad(2)
+    var row: List<Text> = match notation {
+      :strike => [number, east, north, up, bedding.strike.zero_pad(3), dip, dips_toward(bedding)]
+      :dip_direction => [
+        number,
+        east,
+        north,
+        up,
+        "{dip}/{bedding.written_direction(station.way_up).zero_pad(3)}",
+      ]
+    }
 
     if station.way_up is some(way_up) { row.push(way_up.name) }
     rows.push(row)
   }
 
-  columns = unicode.format_table(rows, [:right, :right, :right, :right, :right, :right])
+  // The columns of numbers come first, and the rest are aligned left.
+  number_columns = if notation == :strike { 6 } else { 5 }
+  columns = unicode.format_table(rows, List.filled(number_columns, unicode.Align.right))
+  heading = "FIELD NOTEBOOK\n{bedding_note(notation)}\n{position_note}"
   if has_way_up { "{heading}\n{way_up_note}\n\n{columns}" } else { "{heading}\n\n{columns}" }
 }
 

@@ -7,11 +7,18 @@ test "the notebook has a line for each station" {
     Station { position: vec3(0.0, 0.0, 20.0), bedding: Plane { strike: 0, dip: 0 } },
   ]
 
-  expect write(stations, 100.0).lines()[4..] == [
+  expect write(stations, 100.0, :strike).lines()[4..] == [
     "Station    East  North     Up  Strike  Dip  Dips toward",
     "      1    12.3    0.0  100.0     005   07  095 E",
     "      2  -100.0    3.0   -8.3     270   90  000 N",
     "      3     0.0    0.0   20.0     000   00  level",
+  ]
+
+  expect write(stations, 100.0, :dip_direction).lines()[4..] == [
+    "Station    East  North     Up  Bedding",
+    "      1    12.3    0.0  100.0   07/095",
+    "      2  -100.0    3.0   -8.3   90/000",
+    "      3     0.0    0.0   20.0   00/000",
   ]
 }
 
