@@ -554,6 +554,19 @@ test "strike notation is the default, and leaves a vertical bed its own strike" 
   })
 }
 
+test "a run that fails does so in the same way in either notation" with scenarios {
+  (arguments, exit_code) = each(
+    ("--amplitude 0.001 --roughness 0", 1),
+    ("--notebook stereonet.svg", 2),
+    ("--notebook absent/file", 3),
+  )
+  with_tool(() => {
+    refused = run_command("{arguments} --notation dip-direction")
+    expect refused.exit_code == exit_code and read_file("stereonet.svg") is none
+    expect refused == run_command(arguments)
+  })
+}
+
 test "the help lists both notations" with scenarios {
   with_tool(() => {
     help = run_command("--help").stdout

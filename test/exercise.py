@@ -7,6 +7,7 @@ import re
 import subprocess
 from itertools import combinations
 from math import acos, atan, atan2, cos, degrees, dist, hypot, radians, sin, sqrt, tau
+from pathlib import Path
 from xml.etree import ElementTree
 
 
@@ -156,10 +157,36 @@ def check_warning(recovered, true, legend, errors):
         assert f"are {gap}° apart." in legend and errors == ""
 
 
-def check(count, arguments):
+def survey(count, arguments):
+    """Returns the notebook's rows, and what was printed on standard error."""
     command = [os.environ["PROGRAM"], "--stations", str(count), *arguments.split()]
     result = subprocess.run(command, check=True, capture_output=True, encoding="utf-8")
-    rows = result.stdout.splitlines()[6 if "--axial-dip" in arguments else 5 :]
+    return result.stdout.splitlines()[6 if "--axial-dip" in arguments else 5 :], result.stderr
+
+
+def check_dip_directions(arguments, rows, errors):
+    """The exercise that has just been made is the same one in the other notation."""
+    key = Path("stereonet.svg").read_bytes()
+    os.remove("stereonet.svg")
+    other_rows, other_errors = survey(len(rows), f"{arguments} --notation dip-direction")
+    assert Path("stereonet.svg").read_bytes() == key and other_errors == errors, arguments
+    assert len(other_rows) == len(rows)
+    for row, other in zip(rows, other_rows):
+        cells, other_cells = row.split(), other.split()
+        way_up = cells[-1:] if "--axial-dip" in arguments else []
+        assert other_cells[:4] == cells[:4] and other_cells[5:] == way_up, other
+        dip, toward = map(int, re.fullmatch(r"(\d\d)/(\d\d\d)", other_cells[4]).groups())
+        assert dip == int(cells[5]) and toward < 360, other
+        assert dip > 0 or toward == 0, other
+
+        # With a way up, the poles have to point the same way too, or the bed's top would be lost.
+        agreement = dot(line(toward + 180, 90 - dip), line(int(cells[4]) - 90, 90 - dip))
+        assert (agreement if way_up else abs(agreement)) > 1 - 1e-12, (row, other)
+        assert dip < 90 or way_up or toward < 180, other
+
+
+def check(count, arguments):
+    rows, errors = survey(count, arguments)
     svg = ElementTree.parse("stereonet.svg").getroot()
     dots = svg.find(".//*[@id='poles']")
     radius = float(svg.find(".//*[@id='primitive']").get("r"))
@@ -195,7 +222,8 @@ def check(count, arguments):
     rings = svg.find(".//*[@id='true-axis']")
     places = [(float(ring.get("cx")), float(ring.get("cy"))) for ring in rings]
     check_axis(places, int(trend), int(plunge), radius)
-    check_warning(recovered, line(int(trend), int(plunge)), legend, result.stderr)
+    check_warning(recovered, line(int(trend), int(plunge)), legend, errors)
+    check_dip_directions(arguments, rows, errors)
     return rows, svg
 
 

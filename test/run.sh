@@ -47,6 +47,10 @@ grep -q "Poles to bedding: 1000000<" key.svg
 "$PROGRAM" --stations 1000000 --axial-dip 20 --notebook saved.txt --stereonet key.svg
 test "$(wc -l < saved.txt)" -eq 1000006
 grep -q "Overturned: $(grep -c " overturned$" saved.txt)<" key.svg
+"$PROGRAM" --stations 1000000 --axial-dip 20 --notation dip-direction \
+  --notebook saved.txt --stereonet same.svg
+test "$(grep -Ec " [0-9]{2}/[0-9]{3}  (normal|overturned)$" saved.txt)" -eq 1000000
+cmp key.svg same.svg
 
 # The warning comes after the whole notebook, and not at all if the notebook is lost.
 poor="--roughness 20 --stations 6 --seed 141"
