@@ -37,6 +37,7 @@ This saves both, for a fold of your own:
 | `--roughness` | 5 | Degrees by which bumps typically tilt the bedding, from 0 (smooth) to under 90 |
 | `--stations` | 50 | How many readings to take, from 2 to 1000000. A million take about 2 s and 440 MB, or 3 s and 600 MB with `--axial-dip` |
 | `--seed` | 1 | A whole number, 0 or more, that chooses the bumps and the stations |
+| `--notation` | strike | `strike` or `dip-direction`: how the notebook gives the bedding. See below |
 | `--notebook` | printed | Where to save the notebook |
 | `--stereonet` | stereonet.svg | Where to save the stereonet |
 
@@ -87,6 +88,27 @@ by the whole degrees shown:
 | Axial dip | recumbent 0, gently inclined 10, moderately inclined 30, steeply inclined 60, upright 80 |
 | True plunge | horizontal 0, gently plunging 10, moderately plunging 30, steeply plunging 60, vertical 80 |
 
+## Dip and dip direction
+
+`--notation dip-direction` gives the bedding as many compasses read it, so that students have to work
+out the strikes. The stations, the warning and the key are the same, and the key keeps its
+right-hand-rule strikes.
+
+    tmp/main --stations 3 --notation dip-direction
+
+    FIELD NOTEBOOK
+    Bedding is in degrees, as dip/dip direction.
+    Positions are in meters from the middle of the outcrop.
+
+    Station   East  North     Up  Bedding
+          1   29.8  -27.5  -17.1   48/109
+          2    0.6  -21.9   18.4   52/117
+          3  -16.6  -80.7    9.2   39/114
+
+A level bed is `00/000`. A vertical bed has whichever of its two directions is under 180, so that two
+readings of one wall look alike. With `--axial-dip`, it has the direction that its top faces instead,
+as in `90/310  normal`, since nothing else in the row says which way it gets younger.
+
 ## What's proved, and what's tested
 
 Proved:
@@ -105,6 +127,10 @@ Proved:
   dip and way up together give back exactly the whole-degree direction of its top that they were
   made from. A vertical bed is then `normal`, and a level one has strike 000. Finding that direction
   on the surface, rounding it and printing the row are only tested.
+- The direction that's chosen for `dip-direction` notation gives back the bed's strike, or for a
+  vertical bed, one of its two strikes. It's 000 for a level bed, and under 180 for a vertical one
+  that has no way up. If there's a way up, the bed's top still faces the same way. That each row has
+  its own station's dip, direction and way up is only tested.
 - No survey is asked for more than a million stations. The message for more is only tested.
 - The number of decimal places that's chosen for a wavelength resolves a thousandth of it. That the
   notebook uses that number is only tested.
@@ -144,6 +170,9 @@ Only tested:
   but the very first are checked for their recovered axes too. Two keys keep all of their bytes,
   apart from the words that warn of a poor exercise. Six exercises with an axial dip, including the
   one above, keep their notebooks and the four answers on their keys.
+- Both notations give the same positions, planes, ways up, key and warning, on over 200 exercises,
+  and the same exit code and message for three kinds of failure. Seven exercises keep their
+  notebooks in `dip-direction` notation, including the one above.
 - The girdle is the least-squares fit to the notebook's readings, to the nearest degree.
 - A smooth fold gives back its axis within the bound in rule 5 of NOTES.md, for amplitudes from
   0.001 to 100 wavelengths, and 2 to 200 stations. With 200 stations and the default shape, it's
