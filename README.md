@@ -112,45 +112,39 @@ as in `90/310  normal`, since nothing else in the row says which way it gets you
 ## What's proved, and what's tested
 
 Proved:
-- Every strike is a whole number from 0 to 359, and every dip is from 0 to 90. No range check on one
-  can fail. That they're the right angles, and are printed as they are, is only tested.
-- A dip direction is a quarter turn clockwise from its strike, both are whole numbers from 0 to
-  359, and converting either to the other and back gives the original.
-- No point that the projection returns is outside the primitive circle. Where in the circle it is,
-  and writing it into the SVG, are only tested.
-- The recovered axis's trend and plunge are perpendicular to the girdle's strike and dip. Drawing
-  them, and that the girdle fits the poles, are only tested.
-- Every fold that's built has passed the check that it's at most ten million wavelengths tall. That
-  the check draws its line just there is only tested.
-- No fold is built with an axial dip that's less than its plunge. The message is only tested.
-- Every station has a way up if the fold has an axial dip, and none has otherwise. A bed's strike,
-  dip and way up together give back exactly the whole-degree direction of its top that they were
-  made from. A vertical bed is then `normal`, and a level one has strike 000. Finding that direction
-  on the surface, rounding it and printing the row are only tested.
-- The direction that's chosen for `dip-direction` notation gives back the bed's strike, or for a
-  vertical bed, one of its two strikes. It's 000 for a level bed, and under 180 for a vertical one
-  that has no way up. If there's a way up, the bed's top still faces the same way. That each row has
-  its own station's dip, direction and way up is only tested.
-- No survey is asked for more than a million stations. The message for more is only tested.
-- The number of decimal places that's chosen for a wavelength resolves a thousandth of it. That the
-  notebook uses that number is only tested.
-- No notebook or stereonet is saved or printed unless the fit found a girdle. That the fit was given
-  this exercise's readings is only tested.
-- In the step that saves two files together, the notebook isn't touched until the stereonet's hidden
-  file has been written and synced. That two ordinary files take that step, and what's left after a
-  failure, are only tested.
-- The warning is given once if the exercise was made and its gap counts as too wide, and never
-  otherwise. That this is the key's gap, that too wide means over 10.0°, and the words on the key
-  and on standard error are only tested.
+- Every strike is a whole number from 0 to 359, and every dip is from 0 to 90.
+- A dip direction is a quarter turn clockwise from its strike. Converting either to the other and
+  back gives the original.
+- Every pole plots on or inside the primitive circle. Where in the circle it goes is only tested.
+- The recovered axis is perpendicular to the girdle. That the girdle fits the poles is only tested.
+- If the fold has an axial dip, every station has a way up. Otherwise, none has.
+- Given the direction that a bed's top faces, in whole degrees, the strike, dip and way up that are
+  worked out for it describe exactly that direction. A vertical bed comes out `normal`, and a level
+  one has strike 000. Measuring that direction on the surface is only tested.
+- In `dip-direction` notation, a bed keeps its plane, and its way up if it has one. A level bed's
+  direction is 000. Without `--axial-dip`, a vertical bed's is under 180.
+- The decimal places that are chosen for positions can show a thousandth of a wavelength.
+- No exercise has more than a million stations, or an axial dip that's less than its plunge.
+- No fold skips the check on its height. That the limit is ten million wavelengths is only tested.
+- No notebook or stereonet is saved or printed unless a girdle was found.
+- When the two files are saved together, the notebook isn't touched until the stereonet's hidden
+  file is on the disk. That two ordinary files are always saved this way, and what a failure leaves
+  behind, are only tested.
+- A finished exercise gets one warning on standard error if its two axes are too far apart. No other
+  run gets one. Measuring that angle, the 10.0° limit and the warning on the key are only tested.
+
+The proofs cover these steps one at a time. It's only tested that each step is given your settings
+and the right readings, and that its answer reaches the notebook or the key unchanged. The same goes
+for the drawing and the words of every message.
 
 Checked by the compiler: the command can't use the clock or unseeded random numbers, and the
 survey, the fit, the notebook's text and the drawing depend on nothing but their arguments.
 
-Checked at run time, since the prover can't follow trigonometry. A failure would stop the command:
-- A direction that's rounded to whole degrees is finite and isn't zero, and its bearing is finite.
-  So is the interlimb angle.
-- A direction that's projected is level or points down, and its length is at most 1. Its place on
-  the net is finite.
+Checked on every run, since the prover can't follow trigonometry. A failure would stop the command:
+- A direction that's rounded to whole degrees is finite and isn't zero. The interlimb angle is
+  finite too.
+- Every direction that's plotted is level or points down, has a length of at most 1, and lands at a
+  finite place. The proof that poles stay within the circle relies on this check.
 
 Only tested:
 - For every possible strike and dip, the bed falls to the right of its strike, and the SVG has its
