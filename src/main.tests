@@ -822,6 +822,40 @@ test "a kill or a failing disk leaves each file whole, and the old key until las
   })
 }
 
+// The disk's calls that a save makes for each of the two files, in their order.
+const steps_of_saving = ["Disk.draft", "Disk.write_at", "Disk.sync_yielding", "Disk.publish"]
+
+test "permission that's lost at any step leaves both files as they were" with scenarios {
+  (notes_place, key_place) = (
+    each(Place.new_file, :old_file, :link_to_new_file, :link_to_old_file),
+    each(Place.new_file, :old_file),
+  )
+  fault = "error({each(steps_of_saving)}, {each(1, 2)}, failed(denied))"
+  with_tool(() => {
+    (notes, key) = (notes_place.make("a"), key_place.make("b"))
+    before = all_files()
+    refused = simulate(replay: fault, () => run_command("--notebook {notes} --stereonet {key}"))
+    expect refused.exit_code == 3 and refused.stderr.ends_with(": access is denied\n")
+    expect all_files() == before
+  })
+}
+
+test "a failure says that the notebook is new just when it's left beside the old key"
+    with scenarios {
+  place = each(Place.new_file, :old_file)
+  with_tool(() => {
+    (notes, key) = (place.make("a"), place.make("b"))
+    before = (read_file(notes), read_file(key))
+    outcome = simulate(only: [:error], () => {
+      run_command("--stations 3 --notebook {notes} --stereonet {key}")
+    })
+
+    is_mixed = read_file(notes) != before.0 and read_file(key) == before.1
+    expect outcome.stderr.contains("The notebook is new") == is_mixed
+    if is_mixed { expect outcome.exit_code == 3 }
+  })
+}
+
 test "two names for one new file are refused, and neither is left" with scenarios {
   (notes, key) =
     each(("a/new", "a/link"), ("a/link", "a/new"), ("a/link", "a/LINK"), ("a/NEW", "a/new"))
