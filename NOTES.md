@@ -24,7 +24,8 @@
    that spread by 30° give the axis to 2.2°, and ones that spread by under 0.71° needn't fix it.
 6. The same settings and seed give me the same exercise again.
 7. A run that can't write one of my two files leaves both as they were, with no new or stray file.
-   README.md gives the exceptions, which are a kill and a failure at the very last step.
+   That's so of a lack of permission at any step. If some other failure does leave a new notebook
+   beside the old key, its message says so. README.md gives the exceptions, such as a kill.
 8. I'm warned, on the key and on standard error, exactly when the key's gap between the axes, to one
    decimal, is over 10.0°. The exercise is still made. The line on standard error comes once both
    outputs are written, so a run that fails doesn't print it.
@@ -81,6 +82,7 @@
   made, it's removed again.
 - A printed notebook, or one that goes to a pipe or a device, comes after the stereonet is saved,
   which stays if the notebook then fails. A stereonet that goes to a pipe, a device or a descriptor
-  comes first too, and can't be taken back.
+  comes first too, and can't be taken back. But if `--notebook` is given, neither output is written
+  until both are known to be permitted.
 - A notebook that's named by a descriptor of a file, as in `--notebook /dev/fd/3 3> notes.txt`, is
   written in place. If that fails, the old stereonet is kept.

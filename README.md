@@ -45,11 +45,15 @@ Files that are already there are replaced. The exit code is 1 if the readings ha
 girdle, 2 for a wrong option, 3 if a file can't be written, 102 if the stations don't fit in memory,
 and 141 if what's printed is cut short, as by `head`.
 
-If both outputs are ordinary files and one can't be written, both are left as they were. Both are
-written out under hidden names, and then the notebook takes its place, and last the stereonet. So a
-kill, a power cut or a failure at that very last step can still leave a new notebook beside the old
-stereonet. A kill or a power cut can also leave the hidden files. A notebook that's printed or piped
-comes after the stereonet is saved, so `head` still leaves you a key.
+If both outputs are ordinary files and one can't be written, both are left as they were. Permission
+for both is checked first. Both are then written out under hidden names, the notebook takes its
+place, and last the stereonet. If that last step fails, the old notebook is put back as a copy, or
+the new one is removed. If even that can't be done, the message says that the notebook is new, or
+that it may be, if the disk won't tell.
+
+A kill or a power cut can still leave a new notebook beside the old stereonet, and the hidden files.
+A notebook that's printed or piped comes after the stereonet is saved, so `head` still leaves you a
+key.
 
 A very gentle or very tight fold gives a cluster of poles and not a girdle, so its recovered axis
 can be far off, as in the field. That's so even with no roughness, since the readings are whole

@@ -8,9 +8,11 @@ import file_changes
 import file_details
 import io
 import system
+import ./backup { Backup }
 import ./girdle { Gap }
 import ./notebook { Notation }
 import ./orientation { Azimuth, Inclination, Line }
+import ./permission
 import ./stereonet
 import ./surface { Fold, Lean, Meters, Roughness, Side, is_low_enough }
 import ./survey
@@ -69,8 +71,12 @@ fn Options.fold(self) -> Fold {
   }
 }
 
-// The ways that a run can fail, apart from its options and its files.
-type Failure = no_girdle | same_file
+// The ways that a run can fail, apart from its options and a plain io.Error.
+type Failure =
+  | no_girdle
+  | same_file
+  | mixed_pair(cause: io.Error)    // A new notebook is left beside the old key.
+  | unknown_pair(cause: io.Error)  // That may be so, but the disk won't say.
 
 // Returns true if both names lead to one file or pipe, which may not exist yet.
 fn is_one_place(first: Path, second: Path) -> Bool {
@@ -99,8 +105,28 @@ fn is_pipe_or_device(path: Path) -> Bool {
   io.stat(path)?.kind is some(:pipe | :socket | :char_device)
 }
 
-// Saves both files, or leaves both as they were if either can't be written.
+// Saves both files, or leaves both as they were if either can't be written. If it can do neither,
+// its failure says so.
 fn save_both(key_path: Path, key: Str, notes_path: Path, notes: Str) {
+  claim never uses files except [save_in_turn, Backup.of, Backup.put_back, files.read]
+  claim before Backup.put_back(_, _) { save_in_turn failed }
+
+  (old_key, old_notes) = (io.stat(key_path), Backup.of(notes_path))
+  save_in_turn(key_path, key, notes_path, notes) catch io.Error(cause) {
+    // A save can fail after its file is in place, though not for a lack of permission.
+    is_mixed = (not old_notes.is_unchanged(notes_path)
+        and (cause.reason == :denied or io.stat(key_path) == old_key)
+        and not old_notes.put_back(notes_path)) catch _ {
+      fail Failure.unknown_pair(cause)
+    }
+
+    if is_mixed { fail Failure.mixed_pair(cause) }
+    fail cause
+  }
+}
+
+// Saves the notebook and then the key, once both have been written out.
+fn save_in_turn(key_path: Path, key: Str, notes_path: Path, notes: Str) {
   // The notebook isn't touched until the key's draft is on the disk.
   claim before io.save_or_print(_, _) { file_changes.Writer.sync returned _ }
   claim before file_changes.Writer.sync(_) { file_changes.Writer.add returned _ }
@@ -136,7 +162,7 @@ fn run(options: Options) -> Gap uses files, file_details.resolve_link, Stdout {
   // Nothing is saved or printed unless the readings have a girdle.
   claim before io.save_or_print(_, _) { girdle.fit returned some(_) }
   claim before save_both(_, _, _, _) { girdle.fit returned some(_) }
-  claim never uses files except [io.save_or_print, save_both, files.read]
+  claim never uses files except [io.save_or_print, save_both, permission.check, files.read]
   claim never uses Stdout except [io.save_or_print]
 
   notebook_path = options.notebook?.path()
@@ -151,6 +177,11 @@ fn run(options: Options) -> Gap uses files, file_details.resolve_link, Stdout {
   // The notebook takes the most memory to make, so the drawing isn't held meanwhile.
   notes = notebook.write(stations, fold.wavelength, options.notation)
   key = stereonet.draw(fold, options.seed, stations, fitted)
+  if notebook_path is some(path) {
+    permission.check(stereonet_path)
+    permission.check(path)
+  }
+
   if notebook_path is some(path)
       and is_replaceable(stereonet_path)
       and not is_pipe_or_device(path) {
@@ -194,6 +225,14 @@ fn main() -> u8 uses files, file_details.resolve_link, Stdout, settings, Console
       )
       Failure(:same_file) =>
         cli.report(cli.invalid("outcrop", "the notebook and the stereonet need separate files"))
+      Failure(:mixed_pair(cause)) => io.report(
+        3,
+        "outcrop: couldn't write {cause}. The notebook is new, and doesn't go with the old stereonet",
+      )
+      Failure(:unknown_pair(cause)) => io.report(
+        3,
+        "outcrop: couldn't write {cause}. The notebook may be new, and not go with the stereonet",
+      )
       io.Error(reason) => io.report(3, "outcrop: couldn't write {reason}")
     }
   }

@@ -2,6 +2,7 @@
 import codec
 import file_details
 import sha256
+import unix { FileInfo }
 import vectors { vec3 }
 import server/scenarios {
   CommandResult, main_host, read_file, run_command, start_command, write_file,
@@ -760,7 +761,11 @@ fn Place.make(self, folder: Path) -> Text {
 }
 
 // This includes hidden files.
-fn all_files() -> Map<Text, List<u8>> { main_host().edit_disk(disk => disk.files) }
+fn all_files() -> Map<Text, List<u8>> {
+  // The simulated disk only frees a file that was replaced while it was open at its next call.
+  _ = main_host().run_function(() => io.exists("."))
+  main_host().edit_disk(disk => disk.files)
+}
 
 // Runs the command, and expects it to write both files and no others, or else to change nothing.
 fn run_all_or_nothing(stations: Int, notes: Str, key: Str) -> CommandResult {
@@ -822,21 +827,30 @@ test "a kill or a failing disk leaves each file whole, and the old key until las
   })
 }
 
-// The disk's calls that a save makes for each of the two files, in their order.
-const steps_of_saving = ["Disk.draft", "Disk.write_at", "Disk.sync_yielding", "Disk.publish"]
+// The disk's calls that saving both files makes, and how many times, up to the last rename.
+const steps_of_saving = [
+  ("Disk.draft", 4),
+  ("Disk.write_at", 2),
+  ("Disk.sync_yielding", 4),
+  ("Disk.publish", 2),
+]
 
 test "permission that's lost at any step leaves both files as they were" with scenarios {
   (notes_place, key_place) = (
     each(Place.new_file, :old_file, :link_to_new_file, :link_to_old_file),
     each(Place.new_file, :old_file),
   )
-  fault = "error({each(steps_of_saving)}, {each(1, 2)}, failed(denied))"
+  (step, times) = each(steps_of_saving)
+  fault = "error({step}, {each(1..=times)}, failed(denied))"
   with_tool(() => {
     (notes, key) = (notes_place.make("a"), key_place.make("b"))
     before = all_files()
     refused = simulate(replay: fault, () => run_command("--notebook {notes} --stereonet {key}"))
-    expect refused.exit_code == 3 and refused.stderr.ends_with(": access is denied\n")
-    expect all_files() == before
+    expect refused.exit_code == 3 and all_files() == before
+
+    // This is the sync of the notebook's folder, which follows its rename.
+    is_late = fault.starts_with("error(Disk.sync_yielding, 3,")
+    expect refused.stderr.ends_with(if is_late { "an error\n" } else { ": access is denied\n" })
   })
 }
 
@@ -851,8 +865,40 @@ test "a failure says that the notebook is new just when it's left beside the old
     })
 
     is_mixed = read_file(notes) != before.0 and read_file(key) == before.1
-    expect outcome.stderr.contains("The notebook is new") == is_mixed
     if is_mixed { expect outcome.exit_code == 3 }
+    if outcome.stderr.contains("The notebook may be new") {
+      expect FileInfo.stat.calls.any(call => call.result is :failed(:other))
+    } else {
+      expect outcome.stderr.contains("The notebook is new") == is_mixed
+    }
+  })
+}
+
+test "if the old notebook can't be put back either, the message says so" with scenarios {
+  with_tool(() => {
+    write_file("notes.txt", "old")
+    write_file("key.svg", "old")
+    faults = "error(Disk.publish, 2, failed(other)), error(Disk.publish, 3, failed(other))"
+    outcome =
+      simulate(replay: faults, () => run_command("--notebook notes.txt --stereonet key.svg"))
+    expect outcome == CommandResult {
+      exit_code: 3,
+      stderr: "outcrop: couldn't write \"key.svg\": the system reported an error. The notebook is new, and doesn't go with the old stereonet\n",
+    }
+
+    expect read_file("key.svg") == "old" and read_file("notes.txt") == run_command("").stdout
+  })
+}
+
+test "a disk whose syncs stop working leaves no mixed pair unless it says so" with scenarios {
+  (place, good_syncs) = (each(Place.new_file, :old_file), each(0..8))
+  with_tool(() => {
+    (notes, key) = (place.make("a"), place.make("b"))
+    before = (read_file(notes), read_file(key))
+    main_host().edit_disk(disk => { disk.syncs_before_failure = good_syncs })
+    outcome = run_command("--stations 3 --notebook {notes} --stereonet {key}")
+    is_mixed = (read_file(notes) == before.0) != (read_file(key) == before.1)
+    expect outcome.stderr.contains("The notebook is new") == is_mixed
   })
 }
 
