@@ -575,6 +575,20 @@ test "the help lists both notations" with scenarios {
   })
 }
 
+test "the key quotes station 1, with its strike in either notation" with scenarios {
+  (arguments, quote) = each(
+    ("", "Station 1: east 29.8, north -27.5, up -17.1, strike 019°, dip 48°"),
+    (
+      "--notation dip-direction --trend 250 --plunge 0 --stations 5 --seed 21",
+      "Station 1: east -25.5, north -109.2, up 18.3, strike 248°, dip 20°",
+    ),
+  )
+  with_tool(() => {
+    expect run_command(arguments).exit_code == 0
+    expect_on_key([quote])
+  })
+}
+
 fn warning(gap: Str) -> Text {
   "outcrop: warning: the recovered axis is {gap}° from the true one. Try more stations, less roughness or an amplitude nearer a quarter of the wavelength\n"
 }
