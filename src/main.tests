@@ -589,6 +589,23 @@ test "the key quotes station 1, with its strike in either notation" with scenari
   })
 }
 
+test "every key quotes the first row of its own notebook" (fold: Fold, seed: u64) with scenarios {
+  with_tool(() => {
+    axis = "--trend {fold.axis.trend} --plunge {fold.axis.plunge}"
+    shape =
+      "--wavelength {fold.wavelength} --amplitude {fold.amplitude} --roughness {fold.roughness}"
+    lean =
+      fold.lean.map(chosen => "--axial-dip {chosen.dip} --axial-side {chosen.side.name}") else ""
+    made = run_command("{axis} {shape} --stations 9 --seed {seed} {lean}".trim())
+    if made.exit_code == 1 { return }  // These readings have no girdle, and so no key.
+    [number, east, north, up, strike, dip, ..] =
+      made.stdout.lines().last_items(9)[0].words().list() else panic("a row has six cells or more")
+    expect_on_key([
+      "Station {number}: east {east}, north {north}, up {up}, strike {strike}°, dip {dip}°",
+    ])
+  })
+}
+
 fn warning(gap: Str) -> Text {
   "outcrop: warning: the recovered axis is {gap}° from the true one. Try more stations, less roughness or an amplitude nearer a quarter of the wavelength\n"
 }

@@ -206,6 +206,9 @@ def check(count, arguments):
         assert hypot(x - distance * sin(bearing), y + distance * cos(bearing)) < 0.015, row
         poles.append(line(strike - 90, 90 - dip))
 
+    quote = "Station {}: east {}, north {}, up {}, strike {}°, dip {}°".format(*rows[0].split())
+    assert quote in svg.itertext(), arguments
+
     legend = " ".join(svg.itertext())
     trend, plunge = re.search(r"Recovered axis: trend (\d+)°, plunge (\d+)°", legend).groups()
     strike, dip = re.search(r"girdle: strike (\d+)°, dip (\d+)°", legend).groups()
@@ -286,6 +289,10 @@ check(200_000, "--trend 285 --plunge 12 --roughness 15")
 
 # A script that works out its settings passes them with all of their digits.
 check(50, f"--wavelength {100 / 3} --amplitude {20 / 3} --roughness {22 / 3} --seed {2**64 - 1}")
+
+# These give station 1 the longest positions.
+for wavelength, amplitude in (0.001, 10000), (999, 1000000), (1000000, 1000000):
+    check(50, f"--wavelength {wavelength} --amplitude {amplitude} --roughness 89.99999999999999")
 
 # These are the longest that the settings can be, and then settings of every length.
 small, tiny = 0.0012345678901234567, 0.0000012345678901234567
