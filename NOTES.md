@@ -33,12 +33,14 @@
    within 0.71°, and its pole is hollow exactly when it says `overturned`.
 10. The key's axial plane is the fold's own: to half a degree, it holds the true axis and bisects
     the smooth limbs.
-11. Without `--axial-dip`, every key, and every notebook in `strike` notation, is byte for byte what
-    it was before that option.
+11. Without `--axial-dip`, every notebook in `strike` notation is byte for byte what it was before
+    that option. So is every key, apart from what rule 14 asks for.
 12. In either notation, a station has the same position and the same plane of bedding. The key, the
     warning and the exit code are the same too.
-13. Without `--notation`, or with `strike`, every notebook and key is byte for byte what it was
-    before that option.
+13. Without `--notation`, or with `strike`, every notebook is byte for byte what it was before that
+    option. So is every key, apart from what rule 14 asks for.
+14. Every key quotes its own notebook's station 1, with the notebook's digits for its position, and
+    the strike and dip that `strike` notation gives it.
 
 ## Other rules
 - The notebook leaves out the fold's settings, both axes and any warning, so that it can be handed
@@ -72,7 +74,7 @@
 - The key's count of poles includes the overturned ones. A hollow pole is a little larger than a
   filled one, so that both show where they coincide.
 - A level axis is marked at both ends on the stereonet.
-- The stereonet gives the settings and the seed in full, in smaller type if they're long.
+- The stereonet gives the settings, the seed and station 1 in full, in smaller type if they're long.
 - Positions are given to a thousandth of a wavelength or better.
 - The range of the wavelength and the amplitude isn't from the spec. The amplitude's limit of ten
   million wavelengths goes by the numbers as they're written, so 0.043 and 430000 are allowed.

@@ -21,6 +21,10 @@ Build it with `stet build`. Then this prints a notebook, and saves stereonet.svg
           2    0.6  -21.9   18.4     027   52  117 SE
           3  -16.6  -80.7    9.2     024   39  114 SE
 
+The key quotes that notebook's first station, so that you can tell which one a student's sheet needs:
+
+    Station 1: east 29.8, north -27.5, up -17.1, strike 019°, dip 48°
+
 This saves both, for a fold of your own:
 
     tmp/main --trend 125 --plunge 30 --wavelength 60 --amplitude 18 --roughness 8 \

@@ -176,7 +176,8 @@ fn run(options: Options) -> Gap uses files, file_details.resolve_link, Stdout {
 
   // The notebook takes the most memory to make, so the drawing isn't held meanwhile.
   notes = notebook.write(stations, fold.wavelength, options.notation)
-  key = stereonet.draw(fold, options.seed, stations, fitted)
+  remarks = [notebook.quote_first(stations[0], fold.wavelength)]
+  key = stereonet.draw(fold, options.seed, stations, fitted, remarks)
   if notebook_path is some(path) {
     permission.check(stereonet_path)
     permission.check(path)

@@ -67,6 +67,15 @@ pub fn write(stations: [Station], wavelength: Meters, notation: Notation) -> Tex
   if has_way_up { "{heading}\n{way_up_note}\n\n{columns}" } else { "{heading}\n\n{columns}" }
 }
 
+// Returns the first row in words, for the key. It has the strike, whatever the notation.
+pub fn quote_first(first: Station, wavelength: Meters) -> Text {
+  places = decimal_places(wavelength)
+  east = distance(first.position.x, places)
+  north = distance(first.position.y, places)
+  up = distance(first.position.z, places)
+  "Station 1: east {east}, north {north}, up {up}, {first.bedding}"
+}
+
 // The shortest wavelength, a millimeter, takes six decimal places.
 type Places = Int where 0 <= it <= 6
 

@@ -16,13 +16,19 @@ const net_radius = F64(radius) / units_per_pixel
 const text_room = 740.0
 const digit_width = 0.64
 
+const line_spacing = 24
+const bottom_margin = 18
+
 const pole_color = "#22303c"
 const true_color = "#0072b2"
 const fitted_color = "#d55e00"
 const axial_color = "#009e73"
 
-pub fn draw(fold: Fold, seed: u64, stations: [Station], fitted: Girdle) -> Text uses nothing {
-  height = if fold.lean is none { 900 } else { 996 }  // A leaning fold has a longer legend.
+// Each remark gets a line below the legend, and the page grows to hold it.
+pub fn draw(fold: Fold, seed: u64, stations: [Station], fitted: Girdle, remarks: [Text]) -> Text
+    uses nothing {
+  legend_end = if fold.lean is none { 462 } else { 558 }  // This is its last line's baseline.
+  height = 420 + legend_end + line_spacing * remarks.size + bottom_margin
   svg: Html = """
     <svg xmlns="http://www.w3.org/2000/svg" width="760" height="{height}" viewBox="-380 -420 760 {height}" font-family="sans-serif" font-size="15" fill="{pole_color}">
     <title>Poles to bedding</title>
@@ -36,7 +42,7 @@ pub fn draw(fold: Fold, seed: u64, stations: [Station], fitted: Girdle) -> Text 
     {axial_plane(fold)}<g id="true-axis">{ends(fold.axis).map(end => true_marker(end))}</g>
     <g id="recovered-axis">{ends(fitted.axis).map(end => recovered_marker(end))}</g>
     {legend(fold, seed, stations, fitted)}
-    </svg>
+    {remark_lines(legend_end, remarks)}</svg>
 
     """
 
@@ -193,12 +199,28 @@ fn settings(fold: Fold, seed: u64) -> Text {
   "{shape}, roughness {fold.roughness}°, seed {seed}"
 }
 
-// Every digit is needed to make the exercise again, so a long line is made smaller to fit the page.
 fn settings_line(y: Int, words: Str) -> Html {
-  font_size = min(13.0, (text_room / (F64(words.char_count()) * digit_width)).floor())
   """
-    <text y="{y}" text-anchor="middle" font-size="{font_size}" fill="#5b6770">{words}</text>
+    <text y="{y}" text-anchor="middle" font-size="{size_to_fit(words, 13.0)}" fill="#5b6770">{words}</text>
     """
+}
+
+// Returns a line for each remark, below the baseline `above`.
+fn remark_lines(above: Int, remarks: [Text]) -> List<Html> {
+  var lines = List<Html>()
+  for index, words in remarks {
+    y = above + line_spacing * (index + 1)
+    lines.push(
+      "<text y=\"{y}\" text-anchor=\"middle\" font-size=\"{size_to_fit(words, 15.0)}\">{words}</text>\n"
+    )
+  }
+
+  lines
+}
+
+// Every digit is needed, so a long line gets a smaller font than usual to fit the page.
+fn size_to_fit(words: Str, usual: F64) -> F64 {
+  min(usual, (text_room / (F64(words.char_count()) * digit_width)).floor())
 }
 
 fn legend_entry(x: Int, y: Int, symbol: Html, label: Str) -> Html {

@@ -9,7 +9,13 @@ fn stations_with(planes: [Plane]) -> List<Station> {
 
 fn drawing(axis: Line, planes: [Plane]) -> Text {
   fold = Fold { axis, wavelength: 100.0, amplitude: 2.5, roughness: 0.0 }
-  draw(fold, 7, stations_with(planes), girdle.fit(planes) else panic("these planes have a girdle"))
+  draw(
+    fold,
+    7,
+    stations_with(planes),
+    girdle.fit(planes) else panic("these planes have a girdle"),
+    [],
+  )
 }
 
 // Returns what's in the group with this id.
@@ -71,6 +77,7 @@ test "every possible pole is written within the circle, where the textbook formu
     7,
     stations_with(planes),
     girdle.fit(readings) else panic("these planes have a girdle"),
+    [],
   )
   markers = group(svg, "poles").trim().lines()
   expect markers.size == planes.size
@@ -116,7 +123,7 @@ fn leaning_drawing(lean: Lean, ways_up: [WayUp]) -> Text {
   fold = Fold { axis, wavelength: 100.0, amplitude: 2.5, roughness: 0.0, lean }
   stations =
     ways_up.map(way_up => Station { position: vec3(0.0, 0.0, 0.0), bedding: readings[0], way_up })
-  draw(fold, 7, stations, girdle.fit(readings) else panic("these planes have a girdle"))
+  draw(fold, 7, stations, girdle.fit(readings) else panic("these planes have a girdle"), [])
 }
 
 test "just the overturned beds have hollow poles, which the legend counts" (

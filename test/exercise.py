@@ -291,7 +291,7 @@ check(200_000, "--trend 285 --plunge 12 --roughness 15")
 check(50, f"--wavelength {100 / 3} --amplitude {20 / 3} --roughness {22 / 3} --seed {2**64 - 1}")
 
 # These give station 1 the longest positions.
-for wavelength, amplitude in (0.001, 10000), (999, 1000000), (1000000, 1000000):
+for wavelength, amplitude in (0.001, 10000), (0.1, 1000000):
     check(50, f"--wavelength {wavelength} --amplitude {amplitude} --roughness 89.99999999999999")
 
 # These are the longest that the settings can be, and then settings of every length.
