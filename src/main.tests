@@ -672,6 +672,83 @@ test "both warnings are given exactly when the key's gap is over 10.0°" (axis: 
   })
 }
 
+fn limb_warning(found: Int, on_key: Int) -> Text {
+  "outcrop: warning: the readings give an interlimb angle of {found}°, not {on_key}°. Try more stations\n"
+}
+
+const one_limb =
+  "--trend 125 --plunge 30 --axial-dip 45 --axial-side left --amplitude 40 --stations 6 --seed 2"
+
+test "readings that miss a limb give a warning, and the key keeps the fold's own angle"
+    with scenarios {
+  with_tool(() => {
+    columns = """
+      Station   East  North     Up  Strike  Dip  Dips toward  Way up
+            1   82.5  -12.7   39.5     321   67  051 NE       overturned
+            2   83.5   13.0    6.4     320   64  050 NE       overturned
+            3  -55.8   40.5  -13.8     312   65  042 NE       overturned
+            4  -57.0   30.0    1.7     320   65  050 NE       overturned
+            5   18.6  -36.9  -36.5     323   66  053 NE       overturned
+            6  -43.9   36.0  -40.3     110   64  200 S        normal
+      """
+
+    expect_way_up_notebook(one_limb, columns)
+    expect run_command(one_limb).stderr == limb_warning(121, 43)
+    expect_on_key([
+      "The readings give an interlimb angle of 121°, not 43°.",
+      "Interlimb angle: 43°",
+    ])
+  })
+}
+
+test "an interlimb angle that's 20° too wide gives no warning" with scenarios {
+  with_tool(() => {
+    arguments = "--axial-dip 60 --stations 5 --seed 136"
+    columns = """
+      Station   East  North     Up  Strike  Dip  Dips toward  Way up
+            1   10.8  -84.7   55.2     224   82  314 NW       normal
+            2  -21.8  -19.8   31.2     302   19  032 NE       normal
+            3   -7.7   29.4  -42.2     221   69  311 NW       normal
+            4  114.1   33.2   25.6     221   75  311 NW       normal
+            5  107.4   30.0    4.6     216   84  306 NW       normal
+      """
+
+    expect_way_up_notebook(arguments, columns)
+    expect run_command(arguments).stderr == "" and not saved_stereonet().contains("The readings")
+  })
+}
+
+test "an interlimb angle that's 21° too wide gives a warning" with scenarios {
+  with_tool(() => {
+    arguments = "--axial-dip 60 --stations 5 --seed 155"
+    columns = """
+      Station   East  North     Up  Strike  Dip  Dips toward  Way up
+            1    0.4  -25.4   22.9     349   29  079 E        normal
+            2   77.3   54.8  -19.9     355   26  085 E        normal
+            3   52.0  -22.8    6.1     237   39  327 NW       normal
+            4  -41.2  -23.4   26.6     230   66  320 NW       normal
+            5   44.4  -23.0    4.9     280   27  010 N        normal
+      """
+
+    expect_way_up_notebook(arguments, columns)
+    expect run_command(arguments).stderr == limb_warning(98, 77)
+    expect_on_key(["The readings give an interlimb angle of 98°, not 77°."])
+  })
+}
+
+test "readings that miss a limb give no warning if they can't be written" with scenarios {
+  with_tool(() => {
+    write_file("key.svg", "the old key\n")
+    expect run_command("{one_limb} --notebook missing/notes.txt --stereonet key.svg")
+      == CommandResult {
+        exit_code: 3,
+        stderr: "outcrop: couldn't write \"missing/notes.txt\": no such file or folder\n",
+      }
+
+    expect read_file("key.svg") == "the old key\n"
+  })
+}
+
 test "a poor exercise that can't be written gives no warning" with scenarios {
   with_tool(() => {
     poor = "--roughness 20 --stations 6 --seed 141"
