@@ -148,13 +148,36 @@ def check_text(svg):
         assert a[2] <= b[0] or b[2] <= a[0] or a[3] <= b[1] or b[3] <= a[1], (first, second)
 
 
-def check_warning(recovered, true, legend, errors):
+def check_axis_warning(recovered, true, legend, errors):
+    """Returns the lines of standard error that follow any warning about the axis."""
     gap = f"{degrees(acos(min(1, abs(dot(recovered, true))))):.1f}"
     if float(gap) > 10.0:
         assert f"are {gap}° apart, so these readings don't give back the fold." in legend
         assert errors.startswith(f"outcrop: warning: the recovered axis is {gap}° from the true")
-    else:
-        assert f"are {gap}° apart." in legend and errors == ""
+        return errors.splitlines()[1:]
+    assert f"are {gap}° apart." in legend
+    return errors.splitlines()
+
+
+def check_other_warnings(svg, errors, expected):
+    """Standard error has just these warnings, in order, and so does the key, without the advice."""
+    assert errors == [f"outcrop: warning: the {what}. {advice}" for what, advice in expected]
+    on_key = [text for text in svg.itertext() if re.match("The (?!two axes|fold is)", text)]
+    assert on_key == [f"The {what}." for what, _ in expected]
+
+
+def top_of(row):
+    strike, dip = map(int, row.split()[4:6])
+    sign = 1 if row.endswith("overturned") else -1
+    return [sign * part for part in line(strike - 90, 90 - dip)]
+
+
+def limb_warnings(rows, across, crest, on_key):
+    seen = [(dot(top, across), dot(top, crest)) for top in map(top_of, rows)]
+    leans = [degrees(atan2(*top)) for top in seen if hypot(*top) > 1e-9]
+    found = round(180 - (max(leans) - min(leans)))
+    what = f"readings give an interlimb angle of {found}°, not {on_key}°"
+    return [(what, "Try more stations")] if found > on_key + 20 else []
 
 
 def survey(count, arguments):
@@ -225,22 +248,25 @@ def check(count, arguments):
     rings = svg.find(".//*[@id='true-axis']")
     places = [(float(ring.get("cx")), float(ring.get("cy"))) for ring in rings]
     check_axis(places, int(trend), int(plunge), radius)
-    check_warning(recovered, line(int(trend), int(plunge)), legend, errors)
+    other_errors = check_axis_warning(recovered, line(int(trend), int(plunge)), legend, errors)
+    if "--axial-dip" not in arguments:
+        check_other_warnings(svg, other_errors, [])
     check_dip_directions(arguments, rows, errors)
-    return rows, svg
+    return rows, svg, other_errors
 
 
-def check_leaning(count, trend, plunge, dip, side, amplitude, roughness):
+def check_leaning(count, trend, plunge, dip, side, amplitude, roughness, seed=1):
     """Checks what an axial dip adds, on a fold whose wavelength is 100 m."""
     fold = f"--trend {trend} --plunge {plunge} --amplitude {amplitude} --roughness {roughness}"
-    rows, svg = check(count, f"{fold} --axial-dip {dip} --axial-side {side}")
+    rows, svg, errors = check(count, f"{fold} --axial-dip {dip} --axial-side {side} --seed {seed}")
     legend = " ".join(svg.itertext())
     ways_up = [row.split()[-1] for row in rows]
     is_hollow = [marker.get("fill") == "none" for marker in svg.find(".//*[@id='poles']")]
     assert ways_up == ["overturned" if each else "normal" for each in is_hollow], fold
     assert f"Overturned: {sum(is_hollow)} " in legend
     assert f"Axial dip {dip}°, axial side {side} " in legend
-    assert f"Interlimb angle: {180 - 2 * degrees(atan(tau * amplitude / 100)):.0f}°" in legend
+    interlimb_angle = round(180 - 2 * degrees(atan(tau * amplitude / 100)))
+    assert f"Interlimb angle: {interlimb_angle}°" in legend
 
     # The direction across the fold is the axial plane's normal, so its height gives the dip.
     axis, level = line(trend, plunge), line(trend + 90, 0)
@@ -248,6 +274,7 @@ def check_leaning(count, trend, plunge, dip, side, amplitude, roughness):
     sine *= 1 if side == "right" else -1
     across = [p * sqrt(1 - sine**2) + q * sine for p, q in zip(level, cross(level, axis))]
     crest = cross(across, axis)
+    check_other_warnings(svg, errors, limb_warnings(rows, across, crest, interlimb_angle))
 
     strike = int(re.search(rf"Axial plane: strike (\d{{3}})°, dip {dip:02}°", legend)[1])
     pole = line(strike - 90, 90 - dip)
@@ -261,9 +288,8 @@ def check_leaning(count, trend, plunge, dip, side, amplitude, roughness):
     assert float(trace.get("stroke-width")) > float(primitive.get("stroke-width"))
 
     for row in rows if roughness == 0 else []:
-        *position, strike, bed_dip = map(float, row.split()[1:6])
-        sign = 1 if row.endswith("overturned") else -1
-        top = [sign * part for part in line(strike - 90, 90 - bed_dip)]
+        *position, _, bed_dip = map(float, row.split()[1:6])
+        top = top_of(row)
         assert bed_dip < 90 or row.endswith("normal"), row
 
         # Positions are rounded by under 0.1 m, which leaves a small range for the layer's slope.
@@ -323,3 +349,11 @@ for _ in range(100):
     plunge, dip = sorted([draw.randint(0, 90), draw.randint(0, 90)])
     side, amplitude = draw.choice(["right", "left"]), 10 ** draw.uniform(0.5, 3)
     check_leaning(100, draw.randint(0, 359), plunge, dip, side, amplitude, draw.choice([0, 15]))
+
+# A few stations often miss a limb. They may all be on one side of the crest, or over 180° apart.
+for seed in range(300):
+    plunge, dip = sorted([draw.choice([0, draw.randint(0, 90), 90]) for _ in range(2)])
+    side, amplitude = draw.choice(["right", "left"]), 10 ** draw.uniform(1, 2.7)
+    trend, roughness = draw.randint(0, 359), draw.choice([5, 15, 40])
+    check_leaning(draw.randint(2, 6), trend, plunge, dip, side, amplitude, roughness, seed)
+    check(3, f"--amplitude {amplitude} --roughness {roughness} --seed {seed}")
