@@ -26,9 +26,12 @@
 7. A run that can't write one of my two files leaves both as they were, with no new or stray file.
    That's so of a lack of permission at any step. If some other failure does leave a new notebook
    beside the old key, its message says so. README.md gives the exceptions, such as a kill.
-8. I'm warned, on the key and on standard error, exactly when the key's gap between the axes, to one
-   decimal, is over 10.0°. The exercise is still made. The line on standard error comes once both
-   outputs are written, so a run that fails doesn't print it.
+8. I get each of these warnings, on the key and on standard error, exactly when its rule says so,
+   and in this order. The exercise is still made. The lines on standard error come once both outputs
+   are written, so a run that fails doesn't print them.
+   - The key's gap between the axes, to one decimal, is over 10.0°.
+   - With `--axial-dip`, the readings' interlimb angle exceeds the key's by more than 20°, both in
+     whole degrees. README.md says how it's measured.
 9. With `--axial-dip`, each row alone tells a student which way that bed's top really faces, to
    within 0.71°, and its pole is hollow exactly when it says `overturned`.
 10. The key's axial plane is the fold's own: to half a degree, it holds the true axis and bisects
@@ -36,7 +39,7 @@
 11. Without `--axial-dip`, every notebook in `strike` notation is byte for byte what it was before
     that option. So is every key, apart from what rule 14 asks for.
 12. In either notation, a station has the same position and the same plane of bedding. The key, the
-    warning and the exit code are the same too.
+    warnings and the exit code are the same too.
 13. Without `--notation`, or with `strike`, every notebook is byte for byte what it was before that
     option. So is every key, apart from what rule 14 asks for.
 14. Every key quotes its own notebook's station 1, with the notebook's digits for its position, and
@@ -66,13 +69,16 @@
 - Without `--axial-dip`, an overturned bed is recorded like any other, with no mark for its way up,
   and a vertical bed may have either of its two strikes.
 - With it, a bed whose dip is written as 90 is `normal`, and takes the strike that has its top on
-  the right. A level bed can be `overturned`. The fit and the warning ignore the way up.
+  the right. A level bed can be `overturned`. The fit and the axis's warning ignore the way up.
 - In `dip-direction` notation, a level bed is `00/000`. A bed whose dip is written as 90 has the
   direction that's under 180, or with `--axial-dip`, the one that its top faces.
 - The key's axial plane has strike 000 if it's level, and the trend if it's vertical. It's drawn as
   it's written, in whole degrees.
 - The key's count of poles includes the overturned ones. A hollow pole is a little larger than a
   filled one, so that both show where they coincide.
+- For the readings' interlimb angle, a top that faces straight along the true axis has no lean, and
+  is left out. One that's straight opposite the crest's leans 180° to the right. Tops that are over
+  180° apart, by way of the crest's, give a negative angle, and so no warning.
 - A level axis is marked at both ends on the stereonet.
 - The stereonet gives the settings, the seed and station 1 in full, in smaller type if they're long.
 - Positions are given to a thousandth of a wavelength or better.

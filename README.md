@@ -96,6 +96,14 @@ by the whole degrees shown:
 | Axial dip | recumbent 0, gently inclined 10, moderately inclined 30, steeply inclined 60, upright 80 |
 | True plunge | horizontal 0, gently plunging 10, moderately plunging 30, steeply plunging 60, vertical 80 |
 
+A few stations can miss a limb, so that a student can't get the key's interlimb angle. Seen along the
+true axis, the readings' angle is 180° less the turn between the two tops that lean furthest each way
+from the smooth crest's, even if both lean to one side. If it's over 20° more than the key's, you get:
+
+    outcrop: warning: the readings give an interlimb angle of 121°, not 43°. Try more stations
+
+It follows any warning about the axis, and works as that does. The key repeats it without its advice.
+
 ## Dip and dip direction
 
 `--notation dip-direction` gives the bedding as many compasses read it, so that students have to work

@@ -1,12 +1,13 @@
 // The answers that a student finds after the axis: the axial plane, the interlimb angle and the
 // fold's three names.
-import math { tau }
-import ./orientation { Inclination, Line, Plane, whole_degrees }
+import math { pi, tau }
+import ./orientation { Degrees, Inclination, Line, Plane, whole_degrees }
 import ./surface { Fold }
+import ./survey { Station }
 
 // The interlimb angle is in whole degrees. The names go by whole degrees too, so they agree with
 // the numbers that are shown beside them.
-pub data Classification { axial_plane: Plane, interlimb_angle: Int, plunge: Inclination }
+pub data Classification { axial_plane: Plane, interlimb_angle: Degrees, plunge: Inclination }
 
 pub Classification is Shown {
   fn text(self) -> Text {
@@ -30,8 +31,30 @@ fn axial_plane(fold: Fold) -> Plane {
 
 // The smooth limbs are steepest at their inflection points, where they rise by tau amplitudes in a
 // wavelength.
-fn interlimb_angle(fold: Fold) -> Int {
+fn interlimb_angle(fold: Fold) -> Degrees {
   whole_degrees(2.0 * fold.wavelength.atan2(tau * fold.amplitude))
+}
+
+// Anything smaller than this in a unit vector is only the error of floats.
+const float_error = 1e-9
+
+// Returns the interlimb angle that a student gets from the readings, in whole degrees. Seen along
+// the true axis, it's 180° less the turn between the tops that lean furthest each way from the
+// smooth crest's. The turn is the one through the other tops, so it can be over 180°.
+pub fn interlimb_angle_of(stations: [Station], fold: Fold) -> Degrees uses nothing {
+  (rightward, upward) = (fold.across(), fold.crest())
+  leans = stations.filter_map(station => {
+    top = station.bedding.top(try station.way_up)
+    (right, up) = (top.dot(rightward), top.dot(upward))
+    if right.abs() > float_error { return right.atan2(up) }
+
+    // A top that faces along the axis has no lean, and one that's opposite the crest's leans right.
+    if up.abs() > float_error { 0.0.atan2(up) } else { none }
+  })
+
+  (some(leftmost), some(rightmost)) = (leans.min(), leans.max())
+    else panic("readings that have a girdle don't all face along the axis")
+  whole_degrees(pi - (rightmost - leftmost))
 }
 
 table tightness(interlimb_angle: Int) -> Str {

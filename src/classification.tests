@@ -1,5 +1,6 @@
+import vectors { vec3 }
 import extra/space
-import ./orientation { Azimuth, Vector }
+import ./orientation { Azimuth, Vector, WayUp }
 import ./surface { Lean, Meters, Side, Surface }
 
 fn smooth_fold(axis: Line, lean: Lean, amplitude: Meters = 20.0) -> Fold {
@@ -86,4 +87,35 @@ test "each name runs from its first degree to the one before the next name's" {
       expect dip_name(angle) == of_dip and plunge_name(angle) == of_plunge
     }
   }
+}
+
+// Returns the angle that these beds give, on an upright fold whose level axis runs north.
+fn angle_from(beds: [(Azimuth, Inclination, WayUp)]) -> Int {
+  stations = beds.map(((strike, dip, way_up)) => {
+    Station { position: vec3(0.0, 0.0, 0.0), bedding: Plane { strike, dip }, way_up }
+  })
+
+  interlimb_angle_of(
+    stations,
+    smooth_fold(Line { trend: 0, plunge: 0 }, Lean { dip: 90, side: :right }),
+  )
+}
+
+test "the readings' angle goes by the tops that lean furthest, even if both lean to one side" {
+  expect angle_from([(0, 10, :normal), (180, 30, :normal), (0, 50, :normal)]) == 100
+  expect angle_from([(0, 40, :normal), (0, 70, :normal), (0, 50, :normal)]) == 150
+  expect angle_from([(180, 80, :overturned), (0, 20, :normal)]) == 100
+}
+
+test "limbs that lean past each other give a negative angle" {
+  expect angle_from([(0, 60, :overturned), (180, 60, :overturned)]) == -60
+}
+
+test "a top that faces along the axis has no lean" {
+  expect angle_from([(0, 40, :normal), (0, 70, :normal), (each(90, 270), 90, :normal)]) == 150
+}
+
+test "a top that's opposite the crest's leans right" {
+  (strike, dip) = each((0, 0), (90, 30), (270, 30))
+  expect angle_from([(0, 40, :normal), (strike, dip, :overturned)]) == 40
 }

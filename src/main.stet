@@ -9,13 +9,14 @@ import file_details
 import io
 import system
 import ./backup { Backup }
-import ./girdle { Gap }
+import ./girdle
 import ./notebook { Notation }
 import ./orientation { Azimuth, Inclination, Line }
 import ./permission
 import ./stereonet
 import ./surface { Fold, Lean, Meters, Roughness, Side, is_low_enough }
 import ./survey
+import ./warnings { Warning }
 
 // Measures strike and dip on a synthetic fold. Prints a field notebook, and saves a stereonet.
 data Options {
@@ -156,14 +157,15 @@ fn save_in_turn(key_path: Path, key: Str, notes_path: Path, notes: Str) {
   })
 }
 
-// Makes the exercise, and returns how far its recovered axis is from the true one. With no clock
-// and no unseeded random numbers, the same options give the same exercise.
-fn run(options: Options) -> Gap uses files, file_details.resolve_link, Stdout {
+// Makes the exercise, and returns its warnings. With no clock and no unseeded random numbers, the
+// same options give the same exercise.
+fn run(options: Options) -> List<Warning> uses files, file_details.resolve_link, Stdout {
   // Nothing is saved or printed unless the readings have a girdle.
   claim before io.save_or_print(_, _) { girdle.fit returned some(_) }
   claim before save_both(_, _, _, _) { girdle.fit returned some(_) }
   claim never uses files except [io.save_or_print, save_both, permission.check, files.read]
   claim never uses Stdout except [io.save_or_print]
+  claim if succeeds { last warnings.find returned due and identical(due, result) }
 
   notebook_path = options.notebook?.path()
   stereonet_path = options.stereonet?.path() else "stereonet.svg"
@@ -173,10 +175,12 @@ fn run(options: Options) -> Gap uses files, file_details.resolve_link, Stdout {
   fold = options.fold()
   stations = survey.measure(fold, options.stations, options.seed)
   fitted = girdle.fit(stations.map(station => station.bedding)) else fail Failure.no_girdle
+  due = warnings.find(fold, stations, fitted.gap_from(fold.axis))
 
   // The notebook takes the most memory to make, so the drawing isn't held meanwhile.
   notes = notebook.write(stations, fold.wavelength, options.notation)
-  remarks = [notebook.quote_first(stations[0], fold.wavelength)]
+  quote = notebook.quote_first(stations[0], fold.wavelength)
+  remarks = [quote] + due.filter_map(warning => warning.remark())
   key = stereonet.draw(fold, options.seed, stations, fitted, remarks)
   if notebook_path is some(path) {
     permission.check(stereonet_path)
@@ -193,32 +197,30 @@ fn run(options: Options) -> Gap uses files, file_details.resolve_link, Stdout {
     io.save_or_print(notebook_path, add => add(notes))
   }
 
-  fitted.gap_from(fold.axis)
+  due
 }
 
-fn warn(gap: Gap) {
-  advice = "Try more stations, less roughness or an amplitude nearer a quarter of the wavelength"
-  Log.line(
-    system.unquoted_line(
-      "outcrop: warning: the recovered axis is {gap} from the true one. {advice}"
-    )
-  )
+fn warn(warning: Warning) {
+  Log.line(system.unquoted_line("outcrop: warning: {warning.message()}"))
 }
 
 fn main() -> u8 uses files, file_details.resolve_link, Stdout, settings, Console, Log, Exit.quit {
-  // Apart from help, errors and the warning, all output is `run`'s, so its claims cover the
+  // Apart from help, errors and warnings, all output is `run`'s, so its claims cover the
   // command.
   claim never uses files except [run]
   claim never uses Stdout except [run, cli.read, cli.report]
 
-  // There's one warning if the exercise was made and its gap is too wide, and otherwise none.
-  claim before warn(gap) { last run returned made and identical(made, gap) }
-  claim every run(_) returned gap {
-    warn.calls.size == if gap.is_too_wide() { 1 } else { 0 }
+  // Once the exercise is made, each of its warnings is given, in order. There are no others.
+  claim before warn(warning) {
+    last run returned due
+      and warn.calls.size < due.size
+      and identical(due[warn.calls.size], warning)
   }
 
+  claim every run(_) returned due { warn.calls.size == due.size }
+
   options = cli.read<Options>("outcrop") catch e { return cli.report(with_station_limit(e)) }
-  gap = run(options) catch e {
+  due = run(options) catch e {
     return match e {
       Failure(:no_girdle) => io.report(
         1,
@@ -238,6 +240,6 @@ fn main() -> u8 uses files, file_details.resolve_link, Stdout, settings, Console
     }
   }
 
-  if gap.is_too_wide() { warn(gap) }
+  for warning in due { warn(warning) }
   0
 }

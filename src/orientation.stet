@@ -95,6 +95,11 @@ pub fn Line.nearest(direction: Vector) -> Line {
 // A bed is overturned if its top faces downward.
 pub type WayUp = normal | overturned
 
+// Returns the unit vector that a bed's top faces.
+pub fn Plane.top(self, way_up: WayUp) -> Vector {
+  @pole().vector() * if way_up == :overturned { 1.0 } else { -1.0 }
+}
+
 // Rounds the bed whose top faces in this direction to whole degrees.
 pub fn bed_facing(top: Vector) -> (Plane, WayUp) {
   // This has to agree with `Line.nearest`, whose pole is the far end of just these directions.
@@ -169,8 +174,10 @@ fn nearest_inclination(drop: F64, run: F64) -> Inclination {
   half_degree_slopes.partition_point(slope => slope * run < drop)
 }
 
-pub fn whole_degrees(radians: F64) -> Int {
-  radians.to_degrees().round().to_int() else panic("the angle of a finite vector is finite")
+pub type Degrees = Int where -180 <= it <= 180
+
+pub fn whole_degrees(radians: F64) -> Degrees {
+  radians.to_degrees().round().to_int(-180, 180) else panic("an angle is at most a half turn")
 }
 
 // Returns the angle between two lines, from 0 to 90 degrees.

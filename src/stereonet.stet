@@ -206,7 +206,7 @@ fn settings_line(y: Int, words: Str) -> Html {
 }
 
 // Returns a line for each remark, below the baseline `above`.
-fn remark_lines(above: Int, remarks: [Text]) -> List<Html> {
+fn remark_lines(above: Size, remarks: [Text]) -> List<Html> {
   var lines = List<Html>()
   for index, words in remarks {
     y = above + line_spacing * (index + 1)

@@ -41,6 +41,9 @@ pub fn is_low_enough(amplitude: F64, wavelength: F64) -> Bool {
 // Returns the unit vector that's at right angles to the axial plane.
 pub fn Fold.across(self) -> Vector { @rotation().rotate(vec3(1.0, 0.0, 0.0)) }
 
+// Returns the unit vector that the smooth crest's top faces.
+pub fn Fold.crest(self) -> Vector { @rotation().rotate(vec3(0.0, 0.0, 1.0)) }
+
 // Returns the rotation that takes the upright frame into place.
 fn Fold.rotation(self) -> space.Quat<F64> {
   // The axis starts out level and pointing north. It's tipped down, and then swung clockwise.

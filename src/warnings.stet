@@ -1,0 +1,58 @@
+// The ways in which an exercise can mislead, though it's still made.
+import ./classification { classify, interlimb_angle_of }
+import ./girdle { Gap }
+import ./orientation { Degrees }
+import ./surface { Fold }
+import ./survey { Station }
+
+pub type Warning =
+  | poor_axis(gap: Gap)
+  | missed_limb(found: Degrees, on_key: Degrees)  // These are interlimb angles.
+
+// How many degrees the readings' interlimb angle may exceed the key's by.
+const max_excess = 20
+
+// Returns the warnings that are due, in the order that they're given.
+pub fn find(fold: Fold, stations: [Station], gap: Gap) -> List<Warning> uses nothing {
+  claim result.count(warning => warning is :poor_axis(_)) == if gap.is_too_wide() { 1 } else { 0 }
+  claim if gap.is_too_wide() { identical(result[0], :poor_axis(gap)) }
+
+  // Only a fold with an axial dip gets any other warning.
+  claim if fold.lean is none { result.all(warning => warning is :poor_axis(_)) }
+  claim if fold.lean is not none {
+    result.any(warning => warning is :missed_limb(_, _))
+      == (interlimb_angle_of(stations, fold) - classify(fold).interlimb_angle > 20)
+  }
+
+  var warnings = List<Warning>()
+  if gap.is_too_wide() { warnings.push(:poor_axis(gap)) }
+  if fold.lean is none { return warnings }
+
+  (found, on_key) = (interlimb_angle_of(stations, fold), classify(fold).interlimb_angle)
+  if found - on_key > max_excess { warnings.push(:missed_limb(found, on_key)) }
+  warnings
+}
+
+// Returns the line for standard error, with its advice.
+pub fn Warning.message(self) -> Text { "the {@problem()}. Try {@remedy()}" }
+
+// Returns the sentence that it adds to the key. A poor axis has none, since the legend's own
+// sentence about the two axes says so.
+pub fn Warning.remark(self) -> Text? {
+  if self is :poor_axis(_) { none } else { "The {@problem()}." }
+}
+
+fn Warning.problem(self) -> Text {
+  match self {
+    :poor_axis(gap) => "recovered axis is {gap} from the true one"
+    :missed_limb(found, on_key) => "readings give an interlimb angle of {found}°, not {on_key}°"
+  }
+}
+
+fn Warning.remedy(self) -> Str {
+  match self {
+    :poor_axis(_) =>
+      "more stations, less roughness or an amplitude nearer a quarter of the wavelength"
+    :missed_limb(_, _) => "more stations"
+  }
+}
