@@ -749,6 +749,32 @@ test "readings that miss a limb give no warning if they can't be written" with s
   })
 }
 
+fn loop_warning(station: Int) -> Text {
+  "outcrop: warning: the layer loops through itself at station {station}. Try less roughness or a smaller amplitude\n"
+}
+
+test "a bed that's overturned in the trough of an upright fold gives a warning" with scenarios {
+  with_tool(() => {
+    fold = "--trend 0 --plunge 0 --axial-dip 90 --amplitude 200 --roughness 20"
+    expect run_command("{fold} --seed 4 --notebook notes.txt")
+      == CommandResult { stderr: loop_warning(26) }
+    expect_on_key(["The layer loops through itself at station 26."])
+  })
+}
+
+test "the warning of a loop follows the axis's, and names the first of two stations"
+    with scenarios {
+  with_tool(() => {
+    fold = "--axial-dip 70 --amplitude 400 --roughness 25"
+    expect run_command("{fold} --stations 40 --seed 104 --notebook notes.txt")
+      == CommandResult { stderr: warning("22.5") + loop_warning(31) }
+    expect_on_key([
+      "The two axes are 22.5° apart, so these readings don't give back the fold.",
+      "The layer loops through itself at station 31.",
+    ])
+  })
+}
+
 test "a poor exercise that can't be written gives no warning" with scenarios {
   with_tool(() => {
     poor = "--roughness 20 --stations 6 --seed 141"
