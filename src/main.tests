@@ -1,9 +1,11 @@
 // These tests run the real main on a simulated machine.
 import codec
 import file_details
+import random
 import sha256
 import unix { FileInfo }
 import vectors { vec3 }
+import ./surface { Surface }
 import server/scenarios {
   CommandResult, main_host, read_file, run_command, start_command, write_file,
 }
@@ -772,6 +774,45 @@ test "the warning of a loop follows the axis's, and names the first of two stati
       "The two axes are 22.5° apart, so these readings don't give back the fold.",
       "The layer loops through itself at station 31.",
     ])
+  })
+}
+
+// Compares each station's top on the rough fold with its top on the smooth one.
+fn first_station_facing_back(fold: Fold, count: Int, seed: u64) -> Int? {
+  (rough, smooth) = (Surface.new(fold, seed), Surface.new(Fold { ..fold, roughness: 0.0 }, seed))
+  var rng = random.new(seed)
+  for station in 1..=count {
+    (across, along) = (rng.float() * 2.0 - 1.0, rng.float() * 2.0 - 1.0)
+    if rough.spot(across, along).normal.dot(smooth.spot(across, along).normal) < 0.0 {
+      return station
+    }
+  }
+
+  none
+}
+
+test "a loop is named exactly when a top faces over 90° from the smooth one, with an axial dip" (
+  axis: Line,
+  lean: Lean,
+  seed: u64,
+) with scenarios {
+  (amplitude, roughness) = each((20.0, 60.0), (200.0, 20.0), (3000.0, 5.0))
+  dip = max(lean.dip, axis.plunge)
+  fold = Fold { axis, wavelength: 100.0, amplitude, roughness, lean: Lean { ..lean, dip } }
+  with_tool(() => {
+    shape = "--amplitude {amplitude} --roughness {roughness}"
+    upright = "--trend {axis.trend} --plunge {axis.plunge} {shape} --stations 200 --seed {seed}"
+    made = run_command("{upright} --axial-dip {dip} --axial-side {lean.side.name}")
+    expect made.exit_code == 0
+    if first_station_facing_back(fold, 200, seed) is some(station) {
+      expect made.stderr.ends_with(loop_warning(station)) and made.stderr.count("loops") == 1
+      expect_on_key(["The layer loops through itself at station {station}."])
+    } else {
+      expect not made.stderr.contains("loops") and not saved_stereonet().contains("loops")
+    }
+
+    expect not run_command(upright).stderr.contains("loops")
+      and not saved_stereonet().contains("loops")
   })
 }
 

@@ -180,6 +180,20 @@ def limb_warnings(rows, across, crest, on_key):
     return [(what, "Try more stations")] if found > on_key + 20 else []
 
 
+def loop_warnings(rows, smooth_rows, errors):
+    """Each reading is rounded by up to 0.71°, so a turn that's near 90° may go either way."""
+    cosines = [dot(top_of(rough), top_of(smooth)) for rough, smooth in zip(rows, smooth_rows)]
+    doubt = sin(radians(1.42))
+    named = re.search(r"at station (\d+)", "".join(errors))
+    station = int(named[1]) if named else len(rows) + 1
+    assert all(cosine > -doubt for cosine in cosines[: station - 1])
+    if not named:
+        return []
+    assert cosines[station - 1] < doubt
+    what = f"layer loops through itself at station {station}"
+    return [(what, "Try less roughness or a smaller amplitude")]
+
+
 def survey(count, arguments):
     """Returns the notebook's rows, and what was printed on standard error."""
     command = [os.environ["PROGRAM"], "--stations", str(count), *arguments.split()]
@@ -257,8 +271,10 @@ def check(count, arguments):
 
 def check_leaning(count, trend, plunge, dip, side, amplitude, roughness, seed=1):
     """Checks what an axial dip adds, on a fold whose wavelength is 100 m."""
-    fold = f"--trend {trend} --plunge {plunge} --amplitude {amplitude} --roughness {roughness}"
-    rows, svg, errors = check(count, f"{fold} --axial-dip {dip} --axial-side {side} --seed {seed}")
+    fold = f"--trend {trend} --plunge {plunge} --amplitude {amplitude} --seed {seed}"
+    fold += f" --axial-dip {dip} --axial-side {side}"
+    smooth_rows, _ = survey(count + 50, f"{fold} --roughness 0")  # More are sure to have a girdle.
+    rows, svg, errors = check(count, f"{fold} --roughness {roughness}")
     legend = " ".join(svg.itertext())
     ways_up = [row.split()[-1] for row in rows]
     is_hollow = [marker.get("fill") == "none" for marker in svg.find(".//*[@id='poles']")]
@@ -274,7 +290,8 @@ def check_leaning(count, trend, plunge, dip, side, amplitude, roughness, seed=1)
     sine *= 1 if side == "right" else -1
     across = [p * sqrt(1 - sine**2) + q * sine for p, q in zip(level, cross(level, axis))]
     crest = cross(across, axis)
-    check_other_warnings(svg, errors, limb_warnings(rows, across, crest, interlimb_angle))
+    due = limb_warnings(rows, across, crest, interlimb_angle)
+    check_other_warnings(svg, errors, due + loop_warnings(rows, smooth_rows, errors))
 
     strike = int(re.search(rf"Axial plane: strike (\d{{3}})°, dip {dip:02}°", legend)[1])
     pole = line(strike - 90, 90 - dip)
