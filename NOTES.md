@@ -32,6 +32,8 @@
    - The key's gap between the axes, to one decimal, is over 10.0°.
    - With `--axial-dip`, the readings' interlimb angle exceeds the key's by more than 20°, both in
      whole degrees. README.md says how it's measured.
+   - With `--axial-dip`, some station's top, before rounding, faces over 90° from where it would
+     with no roughness. The first such station is named.
 9. With `--axial-dip`, each row alone tells a student which way that bed's top really faces, to
    within 0.71°, and its pole is hollow exactly when it says `overturned`.
 10. The key's axial plane is the fold's own: to half a degree, it holds the true axis and bisects

@@ -102,7 +102,13 @@ from the smooth crest's, even if both lean to one side. If it's over 20° more t
 
     outcrop: warning: the readings give an interlimb angle of 121°, not 43°. Try more stations
 
-It follows any warning about the axis, and works as that does. The key repeats it without its advice.
+Where a rough, tight hinge loops through itself, a station can read as no real bed does. If one's top
+faces over 90° from where it would with no roughness, the first such station is named:
+
+    outcrop: warning: the layer loops through itself at station 26. Try less roughness or a smaller amplitude
+
+These two warnings come only with `--axial-dip`. They follow any warning about the axis, in this
+order, and work as that does. The key repeats each without its advice.
 
 ## Dip and dip direction
 

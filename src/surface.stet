@@ -71,8 +71,9 @@ fn Lean.turn(self, plunge: Inclination) -> F64 {
 }
 
 // A point on the surface, in meters, and a vector at right angles to the bedding there. The vector
-// points out of the bed's top, which is its outer face at the middle crest.
-pub data Spot { position: Vector, normal: Vector }
+// points out of the bed's top, which is its outer face at the middle crest. In a loop, it's over
+// 90° from where it would point with no roughness.
+pub data Spot { position: Vector, normal: Vector, is_in_loop: Bool }
 
 pub type Surface {
   wavelength: Meters,
@@ -121,9 +122,11 @@ pub fn Surface.spot(self, across: F64, along: F64) -> Spot {
   // These are the rough surface's tangents, across the fold and along it.
   rough_across = tangent * (1.0 - curvature * bump) + outward * @bump_slope(smooth, tangent)
   rough_along = axis + outward * @bump_slope(smooth, axis)
+  normal = rough_across.cross(rough_along)
   Spot {
     position: @rotation.rotate(rough) * @wavelength,
-    normal: @rotation.rotate(rough_across.cross(rough_along)),
+    normal: @rotation.rotate(normal),
+    is_in_loop: normal.dot(outward) < 0.0,
   }
 }
 

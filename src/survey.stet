@@ -5,7 +5,12 @@ import ./surface { Fold, Spot, Surface }
 
 // The position is in meters from the middle of the outcrop. The way up is only recorded on a fold
 // that was given a lean.
-pub data Station { position: Vector, bedding: Plane, way_up: WayUp? = none }
+pub data Station {
+  position: Vector,
+  bedding: Plane,
+  way_up: WayUp? = none,
+  is_in_loop: Bool = false,
+}
 
 // The outcrop is a square of this many wavelengths a side. It's a whole number, so that both limbs
 // are equally well exposed.
@@ -36,9 +41,10 @@ fn Station.at(spot: Spot, fold: Fold) -> Station {
     return Station {
       position: spot.position,
       bedding: Line.nearest(spot.normal).perpendicular_plane(),
+      is_in_loop: spot.is_in_loop,
     }
   }
 
   (bedding, way_up) = bed_facing(spot.normal)
-  Station { position: spot.position, bedding, way_up }
+  Station { position: spot.position, bedding, way_up, is_in_loop: spot.is_in_loop }
 }

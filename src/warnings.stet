@@ -8,6 +8,7 @@ import ./survey { Station }
 pub type Warning =
   | poor_axis(gap: Gap)
   | missed_limb(found: Degrees, on_key: Degrees)  // These are interlimb angles.
+  | looped_layer(station: Int)                    // Stations count from 1.
 
 // How many degrees the readings' interlimb angle may exceed the key's by.
 const max_excess = 20
@@ -24,12 +25,30 @@ pub fn find(fold: Fold, stations: [Station], gap: Gap) -> List<Warning> uses not
       == (interlimb_angle_of(stations, fold) - classify(fold).interlimb_angle > 20)
   }
 
+  // A loop is named at its first station.
+  claim if fold.lean is not none {
+    result.any(warning => warning is :looped_layer(_))
+      == stations.any(station => station.is_in_loop)
+  }
+
+  claim every warning in result {
+    if warning is :looped_layer(number) {
+      1 <= number <= stations.size
+        and stations[number - 1].is_in_loop
+        and not stations[..number - 1].any(station => station.is_in_loop)
+    }
+  }
+
   var warnings = List<Warning>()
   if gap.is_too_wide() { warnings.push(:poor_axis(gap)) }
   if fold.lean is none { return warnings }
 
   (found, on_key) = (interlimb_angle_of(stations, fold), classify(fold).interlimb_angle)
   if found - on_key > max_excess { warnings.push(:missed_limb(found, on_key)) }
+  if stations.find_where(station => station.is_in_loop) is some(index) {
+    warnings.push(:looped_layer(index + 1))
+  }
+
   warnings
 }
 
@@ -46,6 +65,7 @@ fn Warning.problem(self) -> Text {
   match self {
     :poor_axis(gap) => "recovered axis is {gap} from the true one"
     :missed_limb(found, on_key) => "readings give an interlimb angle of {found}°, not {on_key}°"
+    :looped_layer(station) => "layer loops through itself at station {station}"
   }
 }
 
@@ -54,5 +74,6 @@ fn Warning.remedy(self) -> Str {
     :poor_axis(_) =>
       "more stations, less roughness or an amplitude nearer a quarter of the wavelength"
     :missed_limb(_, _) => "more stations"
+    :looped_layer(_) => "less roughness or a smaller amplitude"
   }
 }
