@@ -608,6 +608,52 @@ test "every key quotes the first row of its own notebook" (fold: Fold, seed: u64
   })
 }
 
+test "a level axis that trends north is recovered as north" with scenarios {
+  with_tool(() => {
+    made = run_command("--trend 0 --plunge 0 --roughness 0 --stations 5")
+    expect made.exit_code == 0 and made.stderr == ""
+    expect made.stdout == """
+      FIELD NOTEBOOK
+      Bedding is in degrees, by the right-hand rule: it dips to the right of the strike.
+      Positions are in meters from the middle of the outcrop.
+
+      Station   East  North     Up  Strike  Dip  Dips toward
+            1   40.6    4.1  -16.6     000   35  090 E
+            2   14.8  -21.7   11.9     000   45  090 E
+            3   39.4  -71.3  -15.8     000   38  090 E
+            4  -85.8  -23.8   12.5     000   44  090 E
+            5   73.4   10.3   -2.0     180   51  270 W
+
+      """
+
+    expect_on_key([
+      "Recovered axis: trend 000°, plunge 00°",
+      "Best-fit girdle: strike 090°, dip 90°",
+    ])
+  })
+}
+
+test "a level recovered axis keeps a trend over 180 if that's the nearer" with scenarios {
+  with_tool(() => {
+    arguments = "--trend 250 --plunge 0 --stations 5 --seed 21"
+    columns = """
+      Station   East   North     Up  Bedding
+            1  -25.5  -109.2   18.3   20/338
+            2   21.4    46.5  -13.0   41/341
+            3   71.9    82.4  -19.6   12/161
+            4  -18.8    87.8   15.8   45/153
+            5   30.9   109.9   18.4   24/165
+      """
+
+    expect_dip_directions(arguments, columns)
+    expect run_command(arguments).stderr == ""
+    expect_on_key([
+      "Recovered axis: trend 248°, plunge 00°",
+      "Best-fit girdle: strike 338°, dip 90°",
+    ])
+  })
+}
+
 fn warning(gap: Str) -> Text {
   "outcrop: warning: the recovered axis is {gap}° from the true one. Try more stations, less roughness or an amplitude nearer a quarter of the wavelength\n"
 }
