@@ -654,6 +654,18 @@ test "a level recovered axis keeps a trend over 180 if that's the nearer" with s
   })
 }
 
+test "every smooth, level fold gives back its own trend" with scenarios {
+  with_tool(() => {
+    for trend in 0..360 {
+      expect run_command("--trend {trend} --plunge 0 --roughness 0 --stations 5").exit_code == 0
+      expect_on_key([
+        "Recovered axis: trend {trend.zero_pad(3)}°, plunge 00°",
+        "Best-fit girdle: strike {((trend + 90) % 360).zero_pad(3)}°, dip 90°",
+      ])
+    }
+  })
+}
+
 fn warning(gap: Str) -> Text {
   "outcrop: warning: the recovered axis is {gap}° from the true one. Try more stations, less roughness or an amplitude nearer a quarter of the wavelength\n"
 }

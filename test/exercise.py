@@ -251,6 +251,11 @@ def check(count, arguments):
     strike, dip = re.search(r"girdle: strike (\d+)°, dip (\d+)°", legend).groups()
     recovered = line(int(trend), int(plunge))
     assert abs(dot(recovered, best_axis(poles))) >= cos(radians(0.71)), arguments
+    if int(plunge) == 0:
+        true_trend = int(re.search(r"True axis: trend (\d+)°", legend)[1])
+        ends = [int(trend) % 180, int(trend) % 180 + 180]  # On a tie, `min` takes the first.
+        nearer = min(ends, key=lambda end: abs((end - true_trend + 180) % 360 - 180))
+        assert (int(trend), int(strike)) == (nearer, (nearer + 90) % 360), arguments
     for in_girdle in line(int(strike), 0), line(int(strike) + 90, int(dip)):
         assert abs(dot(recovered, in_girdle)) < 1e-12, arguments
 
@@ -366,6 +371,10 @@ for _ in range(100):
     plunge, dip = sorted([draw.randint(0, 90), draw.randint(0, 90)])
     side, amplitude = draw.choice(["right", "left"]), 10 ** draw.uniform(0.5, 3)
     check_leaning(100, draw.randint(0, 359), plunge, dip, side, amplitude, draw.choice([0, 15]))
+
+# These have level recovered axes, all around the compass.
+for trend in range(0, 360, 5):
+    check(20, f"--trend {trend} --plunge 0 --roughness 1 --seed {trend}")
 
 # A few stations often miss a limb. They may all be on one side of the crest, or over 180° apart.
 for seed in range(300):
