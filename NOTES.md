@@ -39,11 +39,11 @@
 10. The key's axial plane is the fold's own: to half a degree, it holds the true axis and bisects
     the smooth limbs.
 11. Without `--axial-dip`, every notebook in `strike` notation is byte for byte what it was before
-    that option. So is every key, apart from what rule 14 asks for.
+    that option. So is every key, apart from station 1 and which way a level recovered axis trends.
 12. In either notation, a station has the same position and the same plane of bedding. The key, the
     warnings and the exit code are the same too.
 13. Without `--notation`, or with `strike`, every notebook is byte for byte what it was before that
-    option. So is every key, apart from what rule 14 asks for.
+    option. So is every key, apart from those two things and the warnings of limbs and loops.
 14. Every key quotes its own notebook's station 1, with the notebook's digits for its position, and
     the strike and dip that `strike` notation gives it.
 
@@ -66,8 +66,9 @@
   readings. The tangent of the roughness is their root-mean-square slope on a flat bed. At a tight
   hinge, they can tilt the bedding much further.
 - Asking for more stations keeps the earlier ones.
-- A level bed is written as strike 000, dip 00, and a vertical recovered axis has trend 000. A
-  level recovered axis may have either of its trends.
+- A level bed is written as strike 000, dip 00, and a vertical recovered axis has trend 000.
+- A recovered axis whose plunge is written as 00 has whichever of its two trends is nearer the true
+  trend, or on a tie the one under 180. The girdle's strike is a quarter turn clockwise from it.
 - Without `--axial-dip`, an overturned bed is recorded like any other, with no mark for its way up,
   and a vertical bed may have either of its two strikes.
 - With it, a bed whose dip is written as 90 is `normal`, and takes the strike that has its top on

@@ -1,11 +1,31 @@
 // Fits a great circle to the poles of the readings, and recovers the fold axis from it.
 import vectors { vec3 }
 import extra/space
-import ./orientation { Line, Plane, Vector, is_perpendicular }
+import ./orientation { Azimuth, Line, Plane, Vector, is_perpendicular, opposite }
 
 pub type Girdle { pub readonly plane: Plane, pub readonly axis: Line }
   // The recovered axis is perpendicular to the girdle.
   claim is_perpendicular(@axis, @plane)
+
+// A level axis has two trends. This gives it the one that's nearer the true trend, or on a tie the
+// one under 180.
+pub fn Girdle.toward(self, true_trend: Azimuth) -> Girdle {
+  // It's still the same line, and only a level one can change.
+  claim result.axis.plunge == @axis.plunge
+  claim (result.axis.trend - @axis.trend).abs() is 0 | 180
+  claim if @axis.plunge > 0 { result == self }
+
+  claim if @axis.plunge == 0 { not 90 < (result.axis.trend - true_trend).abs() < 270 }
+  claim if @axis.plunge == 0 and (result.axis.trend - true_trend).abs() is 90 | 270 {
+    result.axis.trend < 180
+  }
+
+  if @axis.plunge > 0 { return self }
+  lower = @axis.trend % 180
+  is_far = 90 < (lower - true_trend).floor_mod(360) < 270
+  axis = Line { trend: if is_far { opposite(lower) } else { lower }, plunge: 0 }
+  Girdle { plane: axis.perpendicular_plane(), axis }
+}
 
 // The angle between the recovered axis and the true one.
 pub data Gap { degrees: F64 }

@@ -26,6 +26,15 @@ test "vertical beds give a vertical axis and a level girdle" {
     == Girdle { plane: Plane { strike: 0, dip: 0 }, axis: Line { trend: 0, plunge: 90 } }
 }
 
+test "a level axis at right angles to the true trend has its trend under 180" {
+  (strike, true_trend) = each((0, 90), (0, 270), (130, 40), (130, 220), (179, 269))
+  level = fit(planes([(strike, 30), (strike + 180, 50)])) else panic("two limbs have a girdle")
+  expect level.toward(true_trend) == Girdle {
+    plane: Plane { strike: strike + 90, dip: 90 },
+    axis: Line { trend: strike, plunge: 0 },
+  }
+}
+
 test "poles that favor no one girdle have none" {
   expect fit([]) is none
   expect fit(planes([(37, 90), (217, 90)])) is none

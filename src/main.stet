@@ -174,7 +174,8 @@ fn run(options: Options) -> List<Warning> uses files, file_details.resolve_link,
 
   fold = options.fold()
   stations = survey.measure(fold, options.stations, options.seed)
-  fitted = girdle.fit(stations.map(station => station.bedding)) else fail Failure.no_girdle
+  best = girdle.fit(stations.map(station => station.bedding)) else fail Failure.no_girdle
+  fitted = best.toward(fold.axis.trend)
   due = warnings.find(fold, stations, fitted.gap_from(fold.axis))
 
   // The notebook takes the most memory to make, so the drawing isn't held meanwhile.

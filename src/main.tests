@@ -1225,7 +1225,7 @@ test "longer exercises keep their notebooks and their answers" with scenarios {
     expect_exercise(
       "--trend 0 --plunge 0 --wavelength 2500 --amplitude 1500 --roughness 25 --stations 2000 --seed 0",
       "bd219f8c3b09c637",
-      "trend 180°, plunge 00°",
+      "trend 000°, plunge 00°",
     )
     expect_exercise(
       "--trend 359 --plunge 90 --wavelength 0.004 --amplitude 0.001 --stations 2000 --seed 4294967297",
