@@ -1,13 +1,7 @@
 # Notes
 
 ## Open questions
-- **With `--axial-dip`, should a vertical bed's dip direction still be the one under 180?** The
-  ticket for `--notation` asks for that of every vertical bed, but it would break rule 9. A bed that
-  reads `90/310  normal` gets younger toward 310, and `90/130  normal` says the opposite. Writing
-  `90/130  overturned` would need a hollow pole, and the key has to be the same in either notation.
-  So rule 9 is kept: with `--axial-dip`, a vertical bed has the direction that its top faces, even
-  if that's 180 or more. To have both, the `Way up` column would need new words, such as `top NW`.
-  To see it, run `--notation dip-direction --axial-dip 50 --roughness 0 --stations 6 --seed 2667`.
+None.
 
 ## Rules that must always hold
 1. Every strike is a whole number from 0 to 359, and every dip is from 0 to 90.
@@ -35,7 +29,9 @@
    - With `--axial-dip`, some station's top, before rounding, faces over 90° from where it would
      with no roughness. The first such station is named.
 9. With `--axial-dip`, each row alone tells a student which way that bed's top really faces, to
-   within 0.71°, and its pole is hollow exactly when it says `overturned`.
+   within 0.71°, and its pole is hollow exactly when it says `overturned`. So a vertical bed has
+   the direction that its top faces, even if that's 180 or more. `Way up` has no other words than
+   `normal` and `overturned`.
 10. The key's axial plane is the fold's own: to half a degree, it holds the true axis and bisects
     the smooth limbs.
 11. Without `--axial-dip`, every notebook in `strike` notation is byte for byte what it was before
@@ -92,8 +88,8 @@
   redirecting the printed notebook. If two names only turn out to be one once the file has been
   made, it's removed again.
 - A printed notebook, or one that goes to a pipe or a device, comes after the stereonet is saved,
-  which stays if the notebook then fails. A stereonet that goes to a pipe, a device or a descriptor
-  comes first too, and can't be taken back. But if `--notebook` is given, neither output is written
-  until both are known to be permitted.
+  so a notebook that then fails still leaves the new key. A stereonet that goes to a pipe, a device
+  or a descriptor comes first too, and can't be taken back. But if `--notebook` is given, permission
+  for both is checked before either is written.
 - A notebook that's named by a descriptor of a file, as in `--notebook /dev/fd/3 3> notes.txt`, is
-  written in place. If that fails, the old stereonet is kept.
+  written in place. If that fails, the old stereonet is kept. It can't be put back.

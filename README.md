@@ -56,8 +56,9 @@ the new one is removed. If even that can't be done, the message says that the no
 that it may be, if the disk won't tell.
 
 A kill or a power cut can still leave a new notebook beside the old stereonet, and the hidden files.
-A notebook that's printed or piped comes after the stereonet is saved, so `head` still leaves you a
-key.
+Ctrl-C counts as a kill. Two runs that save to the same files at once can leave a mixed pair, with
+one's notebook and the other's key. A notebook that's printed or piped comes after the stereonet is
+saved, so if it fails or is cut short, as by `head`, you still get the new key.
 
 A very gentle or very tight fold gives a cluster of poles and not a girdle, so its recovered axis
 can be far off, as in the field. That's so even with no roughness, since the readings are whole

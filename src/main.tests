@@ -1135,6 +1135,21 @@ test "a disk whose syncs stop working leaves no mixed pair unless it says so" wi
   })
 }
 
+test "two runs that save to the same files at once both finish, and leave each file whole"
+    with scenarios {
+  with_tool(() => {
+    made = [1, 2].map(seed => (run_command("--seed {seed}").stdout, saved_stereonet()))
+    write_file("notes.txt", "old")
+    simulate(only: [], () => {
+      runs = [1, 2].map(seed => start_command("--seed {seed} --notebook notes.txt"))
+      for process in runs { expect process.wait_for_exit(1m) == 0 }
+    })
+
+    expect made.any(pair => read_file("notes.txt") == pair.0)
+    expect made.any(pair => saved_stereonet() == pair.1) and all_files().size == 2
+  })
+}
+
 test "two names for one new file are refused, and neither is left" with scenarios {
   (notes, key) =
     each(("a/new", "a/link"), ("a/link", "a/new"), ("a/link", "a/LINK"), ("a/NEW", "a/new"))

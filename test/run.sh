@@ -56,8 +56,10 @@ cmp key.svg same.svg
 poor="--roughness 20 --stations 6 --seed 141"
 "$PROGRAM" $poor 2>&1 | tail -n 1 | grep -q "^outcrop: warning: "
 if [ -c /dev/full ]; then
+  mv stereonet.svg expected.svg
   code=0
   "$PROGRAM" $poor > /dev/full 2> error.txt || code=$?
   test "$code" -eq 3
+  cmp stereonet.svg expected.svg  # The new key stays.
   if grep warning error.txt; then exit 1; fi
 fi
