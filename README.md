@@ -65,6 +65,8 @@ can be far off, as in the field. That's so even with no roughness, since the rea
 degrees. A roughness much over 60° hides the fold altogether, and a very rough, tight fold can pass
 through itself at its hinges, as no real bed does.
 
+A recovered axis whose plunge is 00 has whichever of its two trends is nearer the true one.
+
 The stereonet says how far apart the two axes are, to one decimal. If that's over 10.0°, it adds
 that the readings don't give back the fold. The exercise is still made, with exit code 0, and once
 both outputs are written, you get this line on standard error:
@@ -114,7 +116,7 @@ order, and work as that does. The key repeats each without its advice.
 ## Dip and dip direction
 
 `--notation dip-direction` gives the bedding as many compasses read it, so that students have to work
-out the strikes. The stations, the warning and the key are the same, and the key keeps its
+out the strikes. The stations, the warnings and the key are the same, and the key keeps its
 right-hand-rule strikes.
 
     tmp/main --stations 3 --notation dip-direction
@@ -140,6 +142,8 @@ Proved:
   back gives the original.
 - Every pole plots on or inside the primitive circle. Where in the circle it goes is only tested.
 - The recovered axis is perpendicular to the girdle. That the girdle fits the poles is only tested.
+- Turning a level recovered axis toward the true trend keeps it the same line, and leaves its trend
+  within 90° of the true one, and under 180 on a tie. Any other axis is left as it is.
 - If the fold has an axial dip, every station has a way up. Otherwise, none has.
 - Given the direction that a bed's top faces, in whole degrees, the strike, dip and way up that are
   worked out for it describe exactly that direction. A vertical bed comes out `normal`, and a level
@@ -150,11 +154,15 @@ Proved:
 - No exercise has more than a million stations, or an axial dip that's less than its plunge.
 - No fold skips the check on its height. That the limit is ten million wavelengths is only tested.
 - No notebook or stereonet is saved or printed unless a girdle was found.
-- When the two files are saved together, the notebook isn't touched until the stereonet's hidden
-  file is on the disk. That two ordinary files are always saved this way, and what a failure leaves
-  behind, are only tested.
-- A finished exercise gets one warning on standard error if its two axes are too far apart. No other
-  run gets one. Measuring that angle, the 10.0° limit and the warning on the key are only tested.
+- When the two files are saved together, each has passed the check of its permission, and the new
+  notebook isn't saved until the stereonet's hidden file is on the disk. The old one is only put back
+  after a failure. That two ordinary files are always saved this way, what the check finds, and what
+  a failure leaves behind, are only tested.
+- A finished exercise gets one warning about its axes if they're too far apart, and that comes first.
+  With `--axial-dip`, it's warned of its limbs just when the readings' angle is over 20° more than
+  the key's, and of a loop just when a station is in one, and the first is named. Standard error gets
+  just those warnings, and a run that fails gets none. Measuring the angles, finding the loops, the
+  10.0° limit, the order of the last two warnings and the warnings on the key are only tested.
 
 The proofs cover these steps one at a time. It's only tested that each step is given your settings
 and the right readings, and that its answer reaches the notebook or the key unchanged. The same goes
@@ -164,8 +172,8 @@ Checked by the compiler: the command can't use the clock or unseeded random numb
 survey, the fit, the notebook's text and the drawing depend on nothing but their arguments.
 
 Checked on every run, since the prover can't follow trigonometry. A failure would stop the command:
-- A direction that's rounded to whole degrees is finite and isn't zero. The interlimb angle is
-  finite too.
+- A direction that's rounded to whole degrees is finite and isn't zero. Each interlimb angle is
+  at most a half turn, and some reading doesn't face straight along the true axis.
 - Every direction that's plotted is level or points down, has a length of at most 1, and lands at a
   finite place. The proof that poles stay within the circle relies on this check.
 
@@ -185,9 +193,12 @@ Only tested:
   every whole degree has the right name.
 - Six upright exercises, including the first two above, keep the notebooks that they have today. All
   but the very first are checked for their recovered axes too. Two keys keep all of their bytes,
-  apart from the words that warn of a poor exercise. Six exercises with an axial dip, including the
-  one above, keep their notebooks and the four answers on their keys.
-- Both notations give the same positions, planes, ways up, key and warning, on over 200 exercises,
+  apart from station 1's line and the words that warn of a poor exercise. Six exercises with an axial
+  dip, including the one above, keep their notebooks and the four answers on their keys.
+- Every key quotes the first row of its notebook, over the whole range of sizes.
+- The key and standard error have just the warnings that a separate program works out from the
+  notebook, in order, on 400 leaning folds. Loops are also checked before rounding.
+- Both notations give the same positions, planes, ways up, key and warnings, on over 800 exercises,
   and the same exit code and message for three kinds of failure. Seven exercises keep their
   notebooks in `dip-direction` notation, including the one above.
 - The girdle is the least-squares fit to the notebook's readings, to the nearest degree.
@@ -198,7 +209,11 @@ Only tested:
   pipe, and neither replaces the other.
 - A missing folder, a folder in a file's place, no permission, a full disk or two names for one file
   leaves both files as they were, and no stray one. After a kill or a failing disk, each file is
-  whole, and the stereonet is only new if the notebook is.
+  whole, and the stereonet is only new if the notebook is. If a failing disk leaves a new notebook
+  beside the old stereonet, the message says so. Two runs at once leave each file whole.
+- For every pair of fifteen kinds of owner and mode, including sticky folders, both files are written
+  or neither is touched. That test only runs as root, on Linux. If permission is lost at any step of
+  a save, both files keep their contents.
 - The drawing has the notebook's poles, and its girdle, axes, axial plane and symbols agree with its
   legend, as a separate program checks. Its grid and its compass letters are where they belong. Its
   text fits on the page, going by estimated widths for a wide font.

@@ -163,8 +163,15 @@ fn run(options: Options) -> List<Warning> uses files, file_details.resolve_link,
   // Nothing is saved or printed unless the readings have a girdle.
   claim before io.save_or_print(_, _) { girdle.fit returned some(_) }
   claim before save_both(_, _, _, _) { girdle.fit returned some(_) }
+  claim before permission.check(_) { girdle.fit returned some(_) }
   claim never uses files except [io.save_or_print, save_both, permission.check, files.read]
   claim never uses Stdout except [io.save_or_print]
+
+  // Two files are only saved together once each has passed the check of its permission.
+  claim before save_both(key_path, _, notes_path, _) {
+    permission.check(key_path) returned _ and permission.check(notes_path) returned _
+  }
+
   claim if succeeds { last warnings.find returned due and identical(due, result) }
 
   notebook_path = options.notebook?.path()
