@@ -9,11 +9,12 @@ from itertools import product
 from pathlib import Path
 from tempfile import TemporaryDirectory
 
-if os.geteuid() != 0:
-    Path(os.environ["SKIP_FILE"]).write_text("only root can give a file to a colleague")
+DROP_RIGHTS = "setpriv --bounding-set=-all --inh-caps=-all"
+if os.geteuid() != 0 or os.system(f"{DROP_RIGHTS} true") != 0:
+    Path(os.environ["SKIP_FILE"]).write_text("this needs root, and setpriv to drop its rights")
     sys.exit()
 
-COMMAND = ["setpriv", "--bounding-set=-all", "--inh-caps=-all", os.environ["PROGRAM"], "--seed=2"]
+COMMAND = [*DROP_RIGHTS.split(), os.environ["PROGRAM"], "--seed=2"]
 NOTEBOOK = subprocess.check_output(COMMAND)
 STEREONET = Path("stereonet.svg").read_bytes()
 ME, COLLEAGUE = 0, 1234
