@@ -92,4 +92,6 @@ None.
   or a descriptor comes first too, and can't be taken back. But if `--notebook` is given, permission
   for both is checked before either is written.
 - A notebook that's named by a descriptor of a file, as in `--notebook /dev/fd/3 3> notes.txt`, is
-  written in place. If that fails, the old stereonet is kept. It can't be put back.
+  written in place. If that fails, the old stereonet is kept.
+- A notebook can't be put back if it's named by a descriptor, or if I may not read the old one. So if
+  the key passes the check of its permission and then fails, the message says that the notebook is new.

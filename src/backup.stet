@@ -21,8 +21,9 @@ pub fn Backup.put_back(self, path: Path) -> Bool {
     none if @stat is none => io.remove(file_details.resolve_link(path))
     none => return false
   } catch _ {
+    // The failure may have followed the change.
     return io.stat(path) != replacement
-  }  // The failure may have followed the change.
+  }
 
   true
 }

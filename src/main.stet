@@ -114,7 +114,8 @@ fn save_both(key_path: Path, key: Str, notes_path: Path, notes: Str) {
 
   (old_key, old_notes) = (io.stat(key_path), Backup.of(notes_path))
   save_in_turn(key_path, key, notes_path, notes) catch io.Error(cause) {
-    // A save can fail after its file is in place, though not for a lack of permission.
+    // Either save may have failed after its file was in place, though not for a lack of permission.
+    // So look at what's there, and put the notebook back if it alone has changed.
     is_mixed = (not old_notes.is_unchanged(notes_path)
         and (cause.reason == :denied or io.stat(key_path) == old_key)
         and not old_notes.put_back(notes_path)) catch _ {
