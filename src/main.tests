@@ -1223,9 +1223,11 @@ test "an exercise with every setting changed keeps its notebook and its answer" 
   })
 }
 
-// `digest` is the start of what sha256sum prints for the notebook.
+// Returns the start of what sha256sum prints.
+fn digest_of(output: Str) -> Text { codec.hex(sha256.sha256(output))[..16] }
+
 fn expect_exercise(arguments: Str, digest: Str, answer: Str) {
-  expect codec.hex(sha256.sha256(run_command(arguments).stdout))[..16] == digest
+  expect digest_of(run_command(arguments).stdout) == digest
   expect saved_stereonet().contains(">Recovered axis: {answer}<")
 }
 
@@ -1250,15 +1252,28 @@ test "longer exercises keep their notebooks and their answers" with scenarios {
   })
 }
 
-test "a key keeps its bytes, apart from station 1 and the words that warn" with scenarios {
-  (arguments, digest) =
-    each(("", "03ab96433c81f78e"), ("--roughness 20 --stations 6 --seed 141", "ea24270bdaa05652"))
+test "a key keeps all of its bytes" with scenarios {
+  (digest, arguments) = each(
+    ("a99063bfc204ac9f", ""),
+
+    // This warns of its axis.
+    ("0937f268bc539bf3", "--roughness 20 --stations 6 --seed 141"),
+
+    // These lean. The first has no warning, and the second has all three.
+    (
+      "c2400a9681ca7840",
+      "--trend 125 --plunge 30 --axial-dip 45 --axial-side left --amplitude 40 --stations 6 --seed 15",
+    ),
+    ("fef498cabf84f42a", "--axial-dip 60 --amplitude 300 --roughness 45 --stations 4 --seed 133"),
+
+    // This has its settings and station 1 in smaller type.
+    (
+      "47c206f80feeac7f",
+      "--wavelength 0.0012345678901234567 --amplitude 10000 --roughness 89.99999999999999 --seed {u64.max_value()}",
+    ),
+  )
   with_tool(() => {
     expect run_command(arguments).exit_code == 0
-    lines = saved_stereonet().split('\n').filter(line => not line.contains(">Station 1: "))
-    key = lines.join("\n")
-      .replace(", so these readings don't give back the fold", "")
-      .replace("924\"", "900\"")  // The page is a line taller.
-    expect codec.hex(sha256.sha256(key))[..16] == digest
+    expect digest_of(saved_stereonet()) == digest
   })
 }
