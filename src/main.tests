@@ -130,11 +130,45 @@ test "a slip in the number of stations is refused, with the limit" with scenario
   with_tool(() => expect_too_many_stations(each("99999999999999", "1000001")))
 }
 
+test "a count that doesn't fit in 64 bits is refused, with the range" with scenarios {
+  with_tool(() => {
+    expect run_command("--stations 99999999999999999999") == CommandResult {
+      exit_code: 2,
+      stderr: "outcrop: --stations: must be from 2 to 1000000 (see --help)\n",
+    }
+  })
+}
+
 test "a count of any length that's over a million is refused, with the limit" (excess: u64)
     with scenarios {
   with_tool(
     () => expect_too_many_stations("{i128(excess) + 1_000_001}{"0".repeat(each(0, 6, 30))}")
   )
+}
+
+test "the help lists every option" with scenarios {
+  help = """
+    usage: outcrop [options]
+    Measures strike and dip on a synthetic fold. Prints a field notebook, and saves a stereonet.
+      --trend DEGREES      the fold axis's trend, 0 to 359 (40 by default)
+      --plunge DEGREES     the fold axis's plunge, 0 to 90 (20 by default)
+      --axial-dip DEGREES  the axial plane's dip, from the plunge to 90. Adds the way up
+      --axial-side SIDE    where that plane dips, looking along the trend (right by default) (one of right, left)
+      --wavelength METERS  from crest to crest (100 by default)
+      --amplitude METERS   half the height from trough to crest (20 by default)
+      --roughness DEGREES  how far bumps typically tilt the bedding (5 by default)
+      --stations COUNT     how many readings to take (2 to 1000000) (50 by default)
+      --seed N             chooses the bumps and the stations (1 by default)
+      --notation NAME      how the notebook gives the bedding: strike or dip-direction (strike by default)
+      --notebook PATH      save the notebook here instead of printing it
+      --stereonet PATH     save the SVG here instead of in stereonet.svg
+      -h, --help
+
+    """
+
+  with_tool(() => {
+    expect run_command("--help") == CommandResult { stdout: help }
+  })
 }
 
 test "the help gives the range of stations once" with scenarios {
@@ -164,6 +198,17 @@ test "readings with no girdle are refused, and nothing is written" with scenario
     }
 
     expect read_file("notes.txt") is none and read_file("stereonet.svg") is none
+  })
+}
+
+test "readings with no girdle leave the old files as they were" with scenarios {
+  with_tool(() => {
+    write_file("notes.txt", "the old notebook\n")
+    write_file("stereonet.svg", "the old key\n")
+    before = all_files()
+    refused = run_command("--amplitude 0.001 --roughness 0 --notebook notes.txt")
+    expect refused.exit_code == 1 and refused.stdout == "" and all_files() == before
+    expect refused.stderr.contains("no single best girdle")
   })
 }
 
@@ -835,6 +880,48 @@ test "the warning of a loop follows the axis's, and names the first of two stati
   })
 }
 
+test "all three warnings come in order, on standard error and on the key" with scenarios {
+  with_tool(() => {
+    arguments = "--axial-dip 60 --amplitude 300 --roughness 45 --stations 4 --seed 133"
+    columns = """
+      Station   East  North      Up  Strike  Dip  Dips toward  Way up
+            1  -91.5  235.3   140.9     107   15  197 S        normal
+            2   71.6  -91.2  -286.8     272   54  002 N        overturned
+            3  -78.5  272.5   148.0     071   51  161 S        normal
+            4   -8.2  -75.6  -172.1     000   04  090 E        normal
+      """
+
+    expect_way_up_notebook(arguments, columns)
+    expect run_command(arguments).stderr == warning("46.1") + limb_warning(36, 6) + loop_warning(2)
+    places = [
+      ">The two axes are 46.1° apart, so these readings don't give back the fold.<",
+      ">The readings give an interlimb angle of 36°, not 6°.<",
+      ">The layer loops through itself at station 2.<",
+    ].filter_map(sentence => saved_stereonet().find_bytes(sentence))
+    expect places.size == 3 and places.is_sorted()
+  })
+}
+
+test "a top that's about 92° from the smooth fold's is in a loop" with scenarios {
+  with_tool(() => {
+    arguments =
+      "--trend 0 --plunge 0 --axial-dip 90 --amplitude 100 --roughness 30 --stations 6 --seed 1803"
+    columns = """
+      Station   East  North     Up  Strike  Dip  Dips toward  Way up
+            1   26.9   36.6  -16.2     195   87  285 W        overturned
+            2  100.0   -8.5   97.4     359   86  089 E        overturned
+            3   74.0   50.8  -12.0     197   56  287 W        normal
+            4   24.1   62.0   22.9     167   60  257 W        overturned
+            5   26.1   25.9   -9.4     004   73  094 E        normal
+            6  -33.0  -73.4  -52.5     350   67  080 E        overturned
+      """
+
+    expect_way_up_notebook(arguments, columns)
+    expect run_command(arguments).stderr == loop_warning(2)
+    expect_on_key(["The layer loops through itself at station 2."])
+  })
+}
+
 // Compares each station's top on the rough fold with its top on the smooth one.
 fn first_station_facing_back(fold: Fold, count: Int, seed: u64) -> Int? {
   (rough, smooth) = (Surface.new(fold, seed), Surface.new(Fold { ..fold, roughness: 0.0 }, seed))
@@ -896,6 +983,19 @@ test "one output can't overwrite the other" with scenarios {
     }
 
     expect read_file("a") is none and read_file("stereonet.svg") is none
+  })
+}
+
+test "an old file that's named twice is left as it was" with scenarios {
+  with_tool(() => {
+    write_file("key.svg", "the old key\n")
+    before = all_files()
+    expect run_command("--notebook key.svg --stereonet ./key.svg") == CommandResult {
+      exit_code: 2,
+      stderr: "outcrop: the notebook and the stereonet need separate files (see --help)\n",
+    }
+
+    expect all_files() == before
   })
 }
 
@@ -1220,6 +1320,40 @@ test "an exercise with every setting changed keeps its notebook and its answer" 
     expect svg.contains(
       ">Wavelength 0.6 m, amplitude 0.18 m, roughness 8°, seed {u64.max_value()}<"
     )
+  })
+}
+
+test "the shortest wavelength has its positions to six decimal places" with scenarios {
+  with_tool(() => {
+    arguments =
+      "--wavelength 0.001 --amplitude 0.001 --roughness 0 --stations 4 --seed {u64.max_value()}"
+    columns = """
+      Station      East     North         Up  Strike  Dip  Dips toward
+            1  0.000575  0.000499   0.000503     035   78  125 SE
+            2  0.000529  0.000608   0.000766     009   35  099 E
+            3  0.000529  0.000421   0.000465     036   79  126 SE
+            4  0.000112  0.000537  -0.000238     223   81  313 NW
+      """
+
+    made = run_command(arguments)
+    expect made.exit_code == 0 and made.stdout.ends_with("\n\n{columns}\n")
+  })
+}
+
+test "a vertical axis has vertical beds, and is recovered with trend 000" with scenarios {
+  with_tool(() => {
+    arguments = "--trend 359 --plunge 90 --wavelength 2500 --amplitude 600 --roughness 0 --stations 4 --seed 2"
+    columns = """
+      Station   East  North     Up  Strike  Dip  Dips toward
+            1  -1992    135  -1128     144   90  234 SW
+            2  -1573   -433  -1239     137   90  227 SW
+            3    938   -401   1320     136   90  226 SW
+            4    738   -152   1405     324   90  054 NE
+      """
+
+    made = run_command(arguments)
+    expect made.exit_code == 0 and made.stdout.ends_with("\n\n{columns}\n")
+    expect_on_key(["Recovered axis: trend 000°, plunge 90°"])
   })
 }
 
