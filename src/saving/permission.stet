@@ -5,7 +5,7 @@ import unix { FileControl, FileInfo }
 
 // Fails if this user lacks permission to write to `path`, and changes nothing there. Any other
 // trouble is left for the write itself to report.
-pub fn check(path: Path) {
+internal fn check(path: Path) {
   rehearse(path) catch e {
     if e.reason == :denied { fail e }
   }
