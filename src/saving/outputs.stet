@@ -5,6 +5,7 @@ import file_details
 import io
 import ./backup { Backup }
 import ./permission
+import ./places { is_one_place, is_pipe_or_device, is_printing_to, is_replaceable }
 
 // Where the two outputs go. A notebook that has no path is printed.
 pub data Outputs { notebook_path: Path?, stereonet_path: Path }
@@ -57,13 +58,17 @@ fn save_both(notebook_path: Path, notebook: Str, stereonet_path: Path, stereonet
   save_in_turn(notebook_path, notebook, stereonet_path, stereonet) catch io.Error(cause) {
     // Either save may have failed after its file was in place, though not for a lack of permission.
     // So look at what's there, and put the notebook back if it alone has changed.
-    is_mixed = (not old_notebook.is_unchanged(notebook_path)
+    {
+      is_notebook_alone_new = not old_notebook.is_unchanged(notebook_path)
         and (cause.reason == :denied or io.stat(stereonet_path) == old_stereonet)
-        and not old_notebook.put_back(notebook_path)) catch _ {
+      if is_notebook_alone_new {
+        was_put_back = old_notebook.put_back(notebook_path)
+        if not was_put_back { fail SaveFailure.mixed_pair(cause) }
+      }
+    } catch io.Error(_) {
       fail SaveFailure.unknown_pair(cause)
     }
 
-    if is_mixed { fail SaveFailure.mixed_pair(cause) }
     fail cause
   }
 }
@@ -97,31 +102,4 @@ fn save_in_turn(notebook_path: Path, notebook: Str, stereonet_path: Path, stereo
       fail SaveFailure.same_file
     }
   })
-}
-
-// Returns true if both names lead to one file or pipe, which may not exist yet.
-fn is_one_place(first: Path, second: Path) -> Bool {
-  // Full paths are only compared as a last resort, since a pipe such as >(command) has none.
-  if io.exists(first) or io.exists(second) { return io.is_same_file(first, second) }
-  io.is_within(first, second) and io.is_within(second, first)
-}
-
-// Returns true if standard output is redirected to this file. Saving the file would then lose
-// what's printed, which can't happen with a pipe or a terminal.
-fn is_printing_to(path: Path) -> Bool {
-  io.is_same_file("/dev/stdout", path) and io.stat(path)?.kind == :file
-}
-
-// Returns true if a write to `path` replaces or creates an ordinary file, perhaps through a link.
-fn is_replaceable(path: Path) -> Bool {
-  // A link to a standard stream is denied here, and a descriptor such as /dev/fd/3 stays a link.
-  target = file_details.resolve_link(path) catch io.Error { reason: :denied | :invalid, .. } {
-    return false
-  }
-
-  io.stat_no_follow(target)?.kind is none | some(:file)
-}
-
-fn is_pipe_or_device(path: Path) -> Bool {
-  io.stat(path)?.kind is some(:pipe | :socket | :char_device)
 }

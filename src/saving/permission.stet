@@ -1,7 +1,7 @@
 // Finds out whether an output will be refused, before either one is written.
-import file_details
 import io
 import unix { FileControl, FileInfo }
+import ./places { Target }
 
 // Fails if this user lacks permission to write to `path`, and changes nothing there. Any other
 // trouble is left for the write itself to report.
@@ -13,18 +13,16 @@ internal fn check(path: Path) {
 
 // Goes as far toward writing to `path` as it can without changing it.
 fn rehearse(path: Path) {
-  // Links to the standard streams end here, and descriptors stay links. Both are already open.
-  target = file_details.resolve_link(path) catch _ { return }
-  match io.stat_no_follow(target)?.kind {
-    some(:file) if is_held_in_place(target) => fail io.Error {
+  match Target.of(path) {
+    :old_file(file) if is_held_in_place(file) => fail io.Error {
       path: "{path} (it's writable, but can't be replaced)",
       reason: :denied,
     }
-    none | some(:file) => io.save_with(path, _ => fail io.error(path, :canceled))
-    some(:pipe | :char_device) => if FileInfo.check_access(path, :write) is :failed(reason) {
+    :new_file | :old_file(_) => io.save_with(path, _ => fail io.error(path, :canceled))
+    :stream => if FileInfo.check_access(path, :write) is :failed(reason) {
       fail io.error(path, reason)
     }
-    else => {}
+    :other => {}
   }
 }
 
