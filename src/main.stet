@@ -1,4 +1,4 @@
-// The command: reads the options, surveys the fold and saves what it made.
+// The command: reads the options, makes the exercise, saves it and reports how that went.
 
 // This covers every module. It makes the prover show that no strike or dip is ever out of range.
 must only panic explicitly
@@ -7,80 +7,13 @@ import cli
 import file_details
 import io
 import system
+import ./exercise { NoGirdle }
 import ./girdle
-import ./notebook { Notation }
-import ./orientation { Azimuth, Inclination, Line }
+import ./options { Options, with_station_limit }
 import ./saving/outputs { Outputs, SaveFailure }
-import ./stereonet
-import ./surface { Fold, Lean, Meters, Roughness, Side, is_low_enough }
-import ./survey
 import ./warnings { Warning }
 
-// Measures strike and dip on a synthetic fold. Prints a field notebook, and saves a stereonet.
-data Options {
-  trend: Azimuth = 40,  // the fold axis's trend, 0 to 359
-  plunge: Inclination = 20,  // the fold axis's plunge, 0 to 90
-  axial_dip: Inclination?,  // the axial plane's dip, from the plunge to 90. Adds the way up
-  axial_side: Side?,  // where that plane dips, looking along the trend (right by default)
-  wavelength: Meters = 100.0,  // from crest to crest
-  amplitude: Meters = 20.0,  // half the height from trough to crest
-  roughness: Roughness = 5.0,  // how far bumps typically tilt the bedding
-  stations: StationCount = 50,  // how many readings to take
-  seed: u64 = 1,  // chooses the bumps and the stations
-  notation: Notation = :strike,  // how the notebook gives the bedding: strike or dip-direction
-  notebook: cli.File?,  // save the notebook here instead of printing it
-  stereonet: cli.File?,  // save the SVG here instead of in stereonet.svg
-}
-  where is_low_enough(amplitude, wavelength),
-    "--amplitude must be at most ten million (10000000) wavelengths",
-    if axial_dip is some(dip) { dip >= plunge },
-    "--axial-dip can't be less than --plunge, since the axial plane holds the axis",
-    axial_side is none or axial_dip is not none, "--axial-side needs --axial-dip"
-
-Options is cli.Cli {
-  trend as "--trend DEGREES",
-  plunge as "--plunge DEGREES",
-  axial_dip as "--axial-dip DEGREES",
-  axial_side as "--axial-side SIDE",
-  wavelength as "--wavelength METERS",
-  amplitude as "--amplitude METERS",
-  roughness as "--roughness DEGREES",
-  stations as "--stations COUNT",
-  notation as "--notation NAME"
-}
-
-type StationCount = Int
-  where it >= 2, "must be at least 2, since a girdle takes two poles",
-    it <= survey.max_stations, "must be at most 1000000"
-
-// A count that doesn't fit in an Int is refused before StationCount's messages can apply.
-fn with_station_limit(take refusal: cli.Error) -> cli.Error {
-  if not "{refusal}".contains("--stations is out of range") { return refusal }
-  cli.invalid("outcrop", "--stations: must be from 2 to {survey.max_stations}")
-}
-
-fn Options.fold(self) -> Fold {
-  // allow(slow-guard): it reads two numbers, once in a run.
-  Fold {
-    axis: Line { trend: @trend, plunge: @plunge },
-    wavelength: @wavelength,
-    amplitude: @amplitude,
-    roughness: @roughness,
-    lean: @axial_dip.map(dip => Lean { dip, side: @axial_side else :right }),
-  }
-}
-
-fn Options.outputs(self) -> Outputs {
-  Outputs {
-    notebook_path: @notebook?.path(),
-    stereonet_path: @stereonet?.path() else "stereonet.svg",
-  }
-}
-
-type NoGirdle {}
-
-// Makes the exercise, and returns its warnings. With no clock and no unseeded random numbers, the
-// same options give the same exercise.
+// Makes and saves the exercise, and returns its warnings.
 fn run(options: Options) -> List<Warning> uses files, file_details.resolve_link, Stdout {
   // Nothing is saved or printed unless the readings have a girdle.
   claim before Outputs.save(_, _, _) { girdle.fit returned some(_) }
@@ -91,20 +24,9 @@ fn run(options: Options) -> List<Warning> uses files, file_details.resolve_link,
 
   outputs = options.outputs()
   outputs.check_separate()
-
-  fold = options.fold()
-  stations = survey.measure(fold, options.stations, options.seed)
-  best = girdle.fit(stations.map(station => station.bedding)) else fail NoGirdle {}
-  fitted = best.toward(fold.axis.trend)
-  due = warnings.find(fold, stations, fitted.gap_from(fold.axis))
-
-  // The notebook takes the most memory to make, so the drawing isn't held meanwhile.
-  notes = notebook.write(stations, fold.wavelength, options.notation)
-  quote = notebook.quote_first(stations[0], fold.wavelength)
-  remarks = [quote] + due.filter_map(warning => warning.remark())
-  key = stereonet.draw(fold, options.seed, stations, fitted, remarks)
-  outputs.save(notes, key)
-  due
+  made = exercise.make(options.fold(), options.stations, options.seed, options.notation)
+  outputs.save(made.notebook, made.stereonet)
+  made.warnings
 }
 
 fn warn(warning: Warning) {
@@ -129,21 +51,11 @@ fn main() -> u8 uses files, file_details.resolve_link, Stdout, settings, Console
   options = cli.read<Options>("outcrop") catch e { return cli.report(with_station_limit(e)) }
   due = run(options) catch e {
     return match e {
-      NoGirdle(_) => io.report(
-        1,
-        "outcrop: these readings have no single best girdle. Try more stations, less roughness or an amplitude nearer the wavelength",
-      )
-      SaveFailure(:same_file) =>
-        cli.report(cli.invalid("outcrop", "the notebook and the stereonet need separate files"))
-      SaveFailure(:mixed_pair(cause)) => io.report(
-        3,
-        "outcrop: couldn't write {cause}. The notebook is new, and doesn't go with the old stereonet",
-      )
-      SaveFailure(:unknown_pair(cause)) => io.report(
-        3,
-        "outcrop: couldn't write {cause}. The notebook may be new, and not go with the stereonet",
-      )
-      io.Error(reason) => io.report(3, "outcrop: couldn't write {reason}")
+      NoGirdle(problem) => io.report(1, "outcrop: {problem}")
+      SaveFailure(failure) if failure is :same_file =>
+        cli.report(cli.invalid("outcrop", "{failure}"))
+      SaveFailure(failure) => io.report(3, "outcrop: {failure}")
+      io.Error(cause) => io.report(3, "outcrop: couldn't write {cause}")
     }
   }
 

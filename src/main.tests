@@ -5,7 +5,9 @@ import random
 import sha256
 import unix { FileInfo }
 import vectors { vec3 }
-import ./surface { Surface }
+import ./orientation { Line }
+import ./surface { Fold, Lean, Roughness, Surface }
+import ./survey
 import server/scenarios {
   CommandResult, main_host, read_file, run_command, start_command, write_file,
 }

@@ -16,6 +16,18 @@ pub type SaveFailure =
   | mixed_pair(cause: io.Error)    // A new notebook is left beside the old stereonet.
   | unknown_pair(cause: io.Error)  // That may be so, but the disk won't say.
 
+pub SaveFailure is Shown {
+  fn text(self) -> LogLine {
+    match self {
+      :same_file => "the notebook and the stereonet need separate files"
+      :mixed_pair(cause) =>
+        "couldn't write {cause}. The notebook is new, and doesn't go with the old stereonet"
+      :unknown_pair(cause) =>
+        "couldn't write {cause}. The notebook may be new, and not go with the stereonet"
+    }
+  }
+}
+
 // Fails if one output would replace the other, as far as that shows before either is written.
 pub fn Outputs.check_separate(self) {
   is_same_file = match @notebook_path {
