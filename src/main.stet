@@ -33,7 +33,8 @@ fn warn(warning: Warning) {
   Log.line(system.unquoted_line("outcrop: warning: {warning.message()}"))
 }
 
-fn main() -> u8 uses files, file_details.resolve_link, Stdout, settings, Console, Log, Exit.quit {
+pub fn main() -> u8
+    uses files, file_details.resolve_link, Stdout, settings, Console, Log, Exit.quit {
   // Apart from help, errors and warnings, all output is `run`'s, so its claims cover the
   // command.
   claim never uses files except [run]

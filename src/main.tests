@@ -5,16 +5,15 @@ import random
 import sha256
 import unix { FileInfo }
 import vectors { vec3 }
+import ./helpers {
+  all_files, arguments_for, expect_notebook, expect_on_key, saved_stereonet, with_tool,
+}
 import ./orientation { Line }
 import ./surface { Fold, Lean, Roughness, Surface }
 import ./survey
 import server/scenarios {
   CommandResult, main_host, read_file, run_command, start_command, write_file,
 }
-
-fn with_tool(scene: fn()) { scenarios.run(main, autostart: false, scene) }
-
-fn saved_stereonet() -> Text { read_file("stereonet.svg") else panic("nothing was saved") }
 
 test "the notebook is printed, or saved where it's asked for" with scenarios {
   with_tool(() => {
@@ -45,8 +44,7 @@ test "the notebook has the survey of the fold that was asked for, finely enough"
   wavelength = each(0.001, 0.07, 9.9, 999.0, 1e6)
   fold = Fold { axis, wavelength, amplitude: wavelength * 0.5 + 0.001, roughness }
   with_tool(() => {
-    shape = "--wavelength {wavelength} --amplitude {fold.amplitude} --roughness {roughness}"
-    printed = run_command("--trend {axis.trend} --plunge {axis.plunge} {shape} --seed {seed}")
+    printed = run_command(arguments_for(fold, 50, seed))
     stations = survey.measure(fold, 50, seed)
 
     // A roughness within a hair of 90° can make every station read the same.
@@ -183,12 +181,13 @@ test "the stereonet is saved in stereonet.svg, or where it's asked for" with sce
   with_tool(() => {
     expect run_command("--trend 125 --plunge 30 --roughness 0 --stereonet key.svg").exit_code == 0
     expect read_file("stereonet.svg") is none
-    svg = read_file("key.svg") else panic("nothing was saved")
-    expect svg.contains("True axis: trend 125°, plunge 30°")
-    expect svg.contains("Recovered axis: trend 125°, plunge 30°")
-    expect svg.contains("Best-fit girdle: strike 215°, dip 60°")
     expect run_command("--trend 125 --plunge 30 --roughness 0").exit_code == 0
-    expect read_file("stereonet.svg") == svg
+    expect read_file("key.svg") == saved_stereonet()
+    expect_on_key([
+      "True axis: trend 125°, plunge 30°",
+      "Recovered axis: trend 125°, plunge 30°",
+      "Best-fit girdle: strike 215°, dip 60°",
+    ])
   })
 }
 
@@ -221,19 +220,14 @@ test "a fold that's too tight for a girdle isn't told to grow" with scenarios {
   })
 }
 
-fn Options.arguments(self) -> Text {
-  shape = "--wavelength {@wavelength} --amplitude {@amplitude} --roughness {@roughness}"
-  "--trend {@trend} --plunge {@plunge} {shape} --stations {@stations} --seed {@seed}"
-}
-
 // Does all that a message suggests, as a teacher would.
-fn Options.follow(edit self, message: Str) {
+fn follow_advice(message: Str, edit fold: Fold, edit stations: Int) {
   advice = message.trim().cut_text(" Try ").1 else panic("the message has no advice")
   for suggestion in advice.replace(" or ", ", ").split_text(", ") {
     match suggestion {
-      "more stations" => @stations += 50
-      "less roughness" => @roughness /= 2.0
-      "an amplitude nearer the wavelength" => @amplitude = @wavelength
+      "more stations" => stations += 50
+      "less roughness" => fold.roughness /= 2.0
+      "an amplitude nearer the wavelength" => fold.amplitude = fold.wavelength
       else => panic("this test doesn't know how to try {suggestion}")
     }
   }
@@ -241,44 +235,14 @@ fn Options.follow(edit self, message: Str) {
 
 test "the advice for readings with no girdle leads to an exercise" (axis: Line, seed: u64)
     with scenarios {
-  var options = Options {
-    trend: axis.trend,
-    plunge: axis.plunge,
-    axial_dip: none,
-    axial_side: none,
-    amplitude: each(0.001, 20.0, 1e6),
-    roughness: each(0.0, 89.9999),
-    stations: each(2, 10),
-    seed,
-    notebook: none,
-    stereonet: none,
-  }
-
+  (amplitude, roughness) = (each(0.001, 20.0, 1e6), each(0.0, 89.9999))
+  var fold = Fold { axis, wavelength: 100.0, amplitude, roughness }, stations = each(2, 10)
   with_tool(() => {
-    first = run_command(options.arguments())
+    first = run_command(arguments_for(fold, stations, seed))
     if first.exit_code == 0 { return }
-    options.follow(first.stderr)
-    expect run_command(options.arguments()).exit_code == 0
+    follow_advice(first.stderr, edit fold, edit stations)
+    expect run_command(arguments_for(fold, stations, seed)).exit_code == 0
   })
-}
-
-// Expects the notebook of a fold that has an axial dip to end with this table.
-fn expect_way_up_notebook(arguments: Str, columns: Str) {
-  made = run_command(arguments)
-  expect made.exit_code == 0
-  expect made.stdout == """
-    FIELD NOTEBOOK
-    Bedding is in degrees, by the right-hand rule: it dips to the right of the strike.
-    Positions are in meters from the middle of the outcrop.
-    Beds get younger the way they dip, unless they're overturned.
-
-    {columns}
-
-    """
-}
-
-fn expect_on_key(lines: [Str]) {
-  for line in lines { expect saved_stereonet().contains(">{line}<") }
 }
 
 test "an inclined fold has each bed's way up in its notebook, and its answers on its key"
@@ -295,7 +259,7 @@ test "an inclined fold has each bed's way up in its notebook, and its answers on
             6  -19.1    0.2  -20.9     318   63  048 NE       overturned
       """
 
-    expect_way_up_notebook(arguments, columns)
+    expect_notebook(arguments, columns)
     expect_on_key([
       "Overturned: 3",
       "Axial plane: strike 340°, dip 45°",
@@ -320,7 +284,7 @@ test "an axial plane dips to the right by default" with scenarios {
             6   50.2   36.0   71.9     000   76  090 E        overturned
       """
 
-    expect_way_up_notebook(arguments, columns)
+    expect_notebook(arguments, columns)
     expect_on_key([
       "Overturned: 3",
       "Axial plane: strike 000°, dip 50°",
@@ -341,7 +305,7 @@ test "an axial dip of 90 gives the upright fold, with its way up" with scenarios
             3  -32.7   46.4  -25.7     357   33  087 E        normal
       """
 
-    expect_way_up_notebook(arguments, columns)
+    expect_notebook(arguments, columns)
     expect_on_key([
       "Overturned: 0",
       "Axial plane: strike 040°, dip 90°",
@@ -365,7 +329,7 @@ test "a recumbent fold has level beds that are overturned" with scenarios {
             6  -1651.1  1405.9   87.9     000   00  level        overturned
       """
 
-    expect_way_up_notebook(arguments, columns)
+    expect_notebook(arguments, columns)
     expect_on_key([
       "Overturned: 2",
       "Axial plane: strike 000°, dip 00°",
@@ -389,7 +353,7 @@ test "an axial dip can equal the plunge" with scenarios {
             5    3.0  -37.0   -5.8     303   42  033 NE       overturned
       """
 
-    expect_way_up_notebook(arguments, columns)
+    expect_notebook(arguments, columns)
     expect_on_key([
       "Overturned: 2",
       "Axial plane: strike 280°, dip 40°",
@@ -413,7 +377,7 @@ test "a vertical bed is normal, and has its top on the right" with scenarios {
             6   27.4  -51.8   68.7     039   86  129 SE       overturned
       """
 
-    expect_way_up_notebook(arguments, columns)
+    expect_notebook(arguments, columns)
     expect_on_key([
       "Overturned: 1",
       "Axial plane: strike 022°, dip 50°",
@@ -450,23 +414,6 @@ test "a side with no axial dip is refused, even the default one" with scenarios 
   })
 }
 
-// Expects the notebook to end with this table, when it gives dip directions.
-fn expect_dip_directions(arguments: Str, columns: Str) {
-  var heading = """
-    FIELD NOTEBOOK
-    Bedding is in degrees, as dip/dip direction.
-    Positions are in meters from the middle of the outcrop.
-
-    """
-
-  if arguments.contains("--axial-dip") {
-    heading += "Beds get younger the way they dip, unless they're overturned.\n"
-  }
-
-  made = run_command("--notation dip-direction {arguments}")
-  expect made.exit_code == 0 and made.stdout == "{heading}\n{columns}\n"
-}
-
 test "a notebook can give the bedding as dip and dip direction" with scenarios {
   with_tool(() => {
     arguments = "--stations 3"
@@ -477,7 +424,7 @@ test "a notebook can give the bedding as dip and dip direction" with scenarios {
             3  -16.6  -80.7    9.2   39/114
       """
 
-    expect_dip_directions(arguments, columns)
+    expect_notebook("--notation dip-direction {arguments}", columns)
   })
 }
 
@@ -493,7 +440,7 @@ test "a level bed is 00/000, and a bed that dips north has the direction 000" wi
             5   22.4  -50.4  -20.0   02/000
       """
 
-    expect_dip_directions(arguments, columns)
+    expect_notebook("--notation dip-direction {arguments}", columns)
   })
 }
 
@@ -510,7 +457,7 @@ test "a vertical bed's direction is under 180, and a dip of 89 keeps its own" wi
             6  -70.0   11.0  -139.9   89/251
       """
 
-    expect_dip_directions(arguments, columns)
+    expect_notebook("--notation dip-direction {arguments}", columns)
   })
 }
 
@@ -526,7 +473,7 @@ test "a wall that faces south is 90/000" with scenarios {
             5  -57.4   83.8   2647.0   90/179
       """
 
-    expect_dip_directions(arguments, columns)
+    expect_notebook("--notation dip-direction {arguments}", columns)
   })
 }
 
@@ -543,7 +490,7 @@ test "the way up follows the dip and dip direction" with scenarios {
             6  -19.1    0.2  -20.9   63/048  overturned
       """
 
-    expect_dip_directions(arguments, columns)
+    expect_notebook("--notation dip-direction {arguments}", columns)
   })
 }
 
@@ -560,7 +507,7 @@ test "a level bed is 00/000 even if it's overturned" with scenarios {
             6  -1651.1  1405.9   87.9   00/000  overturned
       """
 
-    expect_dip_directions(arguments, columns)
+    expect_notebook("--notation dip-direction {arguments}", columns)
   })
 }
 
@@ -578,20 +525,14 @@ test "with an axial dip, a vertical bed has the direction that its top faces" wi
             6   27.4  -51.8   68.7   86/129  overturned
       """
 
-    expect_dip_directions(arguments, columns)
+    expect_notebook("--notation dip-direction {arguments}", columns)
   })
 }
 
 test "strike notation is the default, and leaves a vertical bed its own strike" with scenarios {
   with_tool(() => {
     arguments = "--trend 170 --plunge 5 --amplitude 300 --stations 6 --seed 500"
-    made = run_command("--notation strike {arguments}")
-    expect made.exit_code == 0 and made == run_command(arguments)
-    expect made.stdout == """
-      FIELD NOTEBOOK
-      Bedding is in degrees, by the right-hand rule: it dips to the right of the strike.
-      Positions are in meters from the middle of the outcrop.
-
+    columns = """
       Station   East  North      Up  Strike  Dip  Dips toward
             1  -79.7   19.3     6.3     166   87  256 W
             2  -81.8   14.0    62.4     171   90  261 W
@@ -599,8 +540,10 @@ test "strike notation is the default, and leaves a vertical bed its own strike" 
             4   46.1   47.3  -290.0     165   75  255 W
             5  -74.9   27.9  -110.2     352   90  082 E
             6  -70.0   11.0  -139.9     161   89  251 W
-
       """
+
+    expect_notebook(arguments, columns)
+    expect run_command("--notation strike {arguments}") == run_command(arguments)
   })
 }
 
@@ -640,12 +583,7 @@ test "the key quotes station 1, with its strike in either notation" with scenari
 
 test "every key quotes the first row of its own notebook" (fold: Fold, seed: u64) with scenarios {
   with_tool(() => {
-    axis = "--trend {fold.axis.trend} --plunge {fold.axis.plunge}"
-    shape =
-      "--wavelength {fold.wavelength} --amplitude {fold.amplitude} --roughness {fold.roughness}"
-    lean =
-      fold.lean.map(chosen => "--axial-dip {chosen.dip} --axial-side {chosen.side.name}") else ""
-    made = run_command("{axis} {shape} --stations 9 --seed {seed} {lean}".trim())
+    made = run_command(arguments_for(fold, 9, seed))
     if made.exit_code == 1 { return }  // These readings have no girdle, and so no key.
     [number, east, north, up, strike, dip, ..] =
       made.stdout.lines().last_items(9)[0].words().list() else panic("a row has six cells or more")
@@ -657,22 +595,18 @@ test "every key quotes the first row of its own notebook" (fold: Fold, seed: u64
 
 test "a level axis that trends north is recovered as north" with scenarios {
   with_tool(() => {
-    made = run_command("--trend 0 --plunge 0 --roughness 0 --stations 5")
-    expect made.exit_code == 0 and made.stderr == ""
-    expect made.stdout == """
-      FIELD NOTEBOOK
-      Bedding is in degrees, by the right-hand rule: it dips to the right of the strike.
-      Positions are in meters from the middle of the outcrop.
-
+    arguments = "--trend 0 --plunge 0 --roughness 0 --stations 5"
+    columns = """
       Station   East  North     Up  Strike  Dip  Dips toward
             1   40.6    4.1  -16.6     000   35  090 E
             2   14.8  -21.7   11.9     000   45  090 E
             3   39.4  -71.3  -15.8     000   38  090 E
             4  -85.8  -23.8   12.5     000   44  090 E
             5   73.4   10.3   -2.0     180   51  270 W
-
       """
 
+    expect_notebook(arguments, columns)
+    expect run_command(arguments).stderr == ""
     expect_on_key([
       "Recovered axis: trend 000°, plunge 00°",
       "Best-fit girdle: strike 090°, dip 90°",
@@ -682,7 +616,7 @@ test "a level axis that trends north is recovered as north" with scenarios {
 
 test "a level recovered axis keeps a trend over 180 if that's the nearer" with scenarios {
   with_tool(() => {
-    arguments = "--trend 250 --plunge 0 --stations 5 --seed 21"
+    arguments = "--notation dip-direction --trend 250 --plunge 0 --stations 5 --seed 21"
     columns = """
       Station   East   North     Up  Bedding
             1  -25.5  -109.2   18.3   20/338
@@ -692,8 +626,9 @@ test "a level recovered axis keeps a trend over 180 if that's the nearer" with s
             5   30.9   109.9   18.4   24/165
       """
 
-    expect_dip_directions(arguments, columns)
+    expect_notebook(arguments, columns)
     expect run_command(arguments).stderr == ""
+    expect run_command(arguments.replace("dip-direction", "strike")).stderr == ""
     expect_on_key([
       "Recovered axis: trend 248°, plunge 00°",
       "Best-fit girdle: strike 338°, dip 90°",
@@ -713,20 +648,14 @@ test "every smooth, level fold gives back its own trend" with scenarios {
   })
 }
 
-fn warning(gap: Str) -> Text {
+fn axis_warning(gap: Str) -> Text {
   "outcrop: warning: the recovered axis is {gap}° from the true one. Try more stations, less roughness or an amplitude nearer a quarter of the wavelength\n"
 }
 
 test "a gap of 10.0° gives no warning" with scenarios {
   with_tool(() => {
-    made = run_command("--roughness 20 --stations 6 --seed 399")
-    expect made.exit_code == 0 and made.stderr == ""
-    expect saved_stereonet().contains(">The two axes are 10.0° apart.<")
-    expect made.stdout == """
-      FIELD NOTEBOOK
-      Bedding is in degrees, by the right-hand rule: it dips to the right of the strike.
-      Positions are in meters from the middle of the outcrop.
-
+    arguments = "--roughness 20 --stations 6 --seed 399"
+    columns = """
       Station   East  North     Up  Strike  Dip  Dips toward
             1  -41.4  101.5    2.0     321   23  051 NE
             2   72.7  -14.4  -27.0     228   35  318 NW
@@ -734,22 +663,18 @@ test "a gap of 10.0° gives no warning" with scenarios {
             4   90.9  -19.1   -5.5     211   09  301 NW
             5  -90.7  -47.0   17.6     234   52  324 NW
             6   52.7    7.5  -27.3     031   45  121 SE
-
       """
+
+    expect_notebook(arguments, columns)
+    expect run_command(arguments).stderr == ""
+    expect_on_key(["The two axes are 10.0° apart."])
   })
 }
 
 test "a gap of 10.1° gives a warning, on standard error and on the key" with scenarios {
   with_tool(() => {
-    made = run_command("--roughness 20 --stations 6 --seed 141")
-    expect made.exit_code == 0 and made.stderr == warning("10.1")
-    expect saved_stereonet()
-      .contains(">The two axes are 10.1° apart, so these readings don't give back the fold.<")
-    expect made.stdout == """
-      FIELD NOTEBOOK
-      Bedding is in degrees, by the right-hand rule: it dips to the right of the strike.
-      Positions are in meters from the middle of the outcrop.
-
+    arguments = "--roughness 20 --stations 6 --seed 141"
+    columns = """
       Station   East   North     Up  Strike  Dip  Dips toward
             1  -12.8    -2.0   21.9     299   30  029 NE
             2   45.8   -41.9  -11.6     239   60  329 NW
@@ -757,24 +682,30 @@ test "a gap of 10.1° gives a warning, on standard error and on the key" with sc
             4   21.1  -105.8   37.2     250   51  340 N
             5   90.1     1.5  -31.1     279   40  009 N
             6   65.2    31.5  -30.6     040   50  130 SE
-
       """
+
+    expect_notebook(arguments, columns)
+    expect run_command(arguments).stderr == axis_warning("10.1")
+    expect_on_key(["The two axes are 10.1° apart, so these readings don't give back the fold."])
   })
 }
 
-test "both warnings are given exactly when the key's gap is over 10.0°" (axis: Line, seed: u64)
-    with scenarios {
+test "the key and standard error warn of the axis exactly when its gap is over 10.0°" (
+  axis: Line,
+  seed: u64,
+) with scenarios {
   outputs = each("", "--notebook notes.txt")
+  fold = Fold { axis, wavelength: 100.0, amplitude: 2.0, roughness: 5.0 }
   with_tool(() => {
-    fold = "--trend {axis.trend} --plunge {axis.plunge} --amplitude 2"
-    made = run_command("{fold} --stations 30 --seed {seed} {outputs}")
+    made = run_command("{arguments_for(fold, 30, seed)} {outputs}")
     sentence = saved_stereonet().cut_text("The two axes are ").1 else panic("the key has no gap")
     (gap, some(rest)) = sentence.cut('<').0.cut_text("° apart") else panic("the gap has no unit")
     expect made.exit_code == 0
     if gap.to_float() is some(degrees) and degrees <= 10.0 {
       expect made.stderr == "" and rest == "."
     } else {
-      expect made.stderr == warning(gap) and rest == ", so these readings don't give back the fold."
+      expect made.stderr == axis_warning(gap)
+        and rest == ", so these readings don't give back the fold."
     }
   })
 }
@@ -799,7 +730,7 @@ test "readings that miss a limb give a warning, and the key keeps the fold's own
             6  -43.9   36.0  -40.3     110   64  200 S        normal
       """
 
-    expect_way_up_notebook(one_limb, columns)
+    expect_notebook(one_limb, columns)
     expect run_command(one_limb).stderr == limb_warning(121, 43)
     expect_on_key([
       "The readings give an interlimb angle of 121°, not 43°.",
@@ -820,7 +751,7 @@ test "an interlimb angle that's 20° too wide gives no warning" with scenarios {
             5  107.4   30.0    4.6     216   84  306 NW       normal
       """
 
-    expect_way_up_notebook(arguments, columns)
+    expect_notebook(arguments, columns)
     expect run_command(arguments).stderr == "" and not saved_stereonet().contains("The readings")
   })
 }
@@ -837,7 +768,7 @@ test "an interlimb angle that's 21° too wide gives a warning" with scenarios {
             5   44.4  -23.0    4.9     280   27  010 N        normal
       """
 
-    expect_way_up_notebook(arguments, columns)
+    expect_notebook(arguments, columns)
     expect run_command(arguments).stderr == limb_warning(98, 77)
     expect_on_key(["The readings give an interlimb angle of 98°, not 77°."])
   })
@@ -874,7 +805,7 @@ test "the warning of a loop follows the axis's, and names the first of two stati
   with_tool(() => {
     fold = "--axial-dip 70 --amplitude 400 --roughness 25"
     expect run_command("{fold} --stations 40 --seed 104 --notebook notes.txt")
-      == CommandResult { stderr: warning("22.5") + loop_warning(31) }
+      == CommandResult { stderr: axis_warning("22.5") + loop_warning(31) }
     expect_on_key([
       "The two axes are 22.5° apart, so these readings don't give back the fold.",
       "The layer loops through itself at station 31.",
@@ -893,8 +824,9 @@ test "all three warnings come in order, on standard error and on the key" with s
             4   -8.2  -75.6  -172.1     000   04  090 E        normal
       """
 
-    expect_way_up_notebook(arguments, columns)
-    expect run_command(arguments).stderr == warning("46.1") + limb_warning(36, 6) + loop_warning(2)
+    expect_notebook(arguments, columns)
+    expect run_command(arguments).stderr
+      == axis_warning("46.1") + limb_warning(36, 6) + loop_warning(2)
     places = [
       ">The two axes are 46.1° apart, so these readings don't give back the fold.<",
       ">The readings give an interlimb angle of 36°, not 6°.<",
@@ -918,7 +850,7 @@ test "a top that's about 92° from the smooth fold's is in a loop" with scenario
             6  -33.0  -73.4  -52.5     350   67  080 E        overturned
       """
 
-    expect_way_up_notebook(arguments, columns)
+    expect_notebook(arguments, columns)
     expect run_command(arguments).stderr == loop_warning(2)
     expect_on_key(["The layer loops through itself at station 2."])
   })
@@ -947,9 +879,7 @@ test "a loop is named exactly when a top faces over 90° from the smooth one, wi
   dip = max(lean.dip, axis.plunge)
   fold = Fold { axis, wavelength: 100.0, amplitude, roughness, lean: Lean { ..lean, dip } }
   with_tool(() => {
-    shape = "--amplitude {amplitude} --roughness {roughness}"
-    upright = "--trend {axis.trend} --plunge {axis.plunge} {shape} --stations 200 --seed {seed}"
-    made = run_command("{upright} --axial-dip {dip} --axial-side {lean.side.name}")
+    made = run_command(arguments_for(fold, 200, seed))
     expect made.exit_code == 0
     if first_station_facing_back(fold, 200, seed) is some(station) {
       expect made.stderr.ends_with(loop_warning(station)) and made.stderr.count("loops") == 1
@@ -958,6 +888,7 @@ test "a loop is named exactly when a top faces over 90° from the smooth one, wi
       expect not made.stderr.contains("loops") and not saved_stereonet().contains("loops")
     }
 
+    upright = arguments_for(Fold { ..fold, lean: none }, 200, seed)
     expect not run_command(upright).stderr.contains("loops")
       and not saved_stereonet().contains("loops")
   })
@@ -1093,13 +1024,6 @@ fn Place.make(self, folder: Path) -> Text {
     :folder => "{folder}"
     :file_as_folder => "{folder}/old/new"
   }
-}
-
-// This includes hidden files.
-fn all_files() -> Map<Text, List<u8>> {
-  // The simulated disk only frees a file that was replaced while it was open at its next call.
-  _ = main_host().run_function(() => io.exists("."))
-  main_host().edit_disk(disk => disk.files)
 }
 
 // Runs the command, and expects it to write both files and no others, or else to change nothing.
@@ -1297,12 +1221,8 @@ test "the notebook in the README is the one that's printed" with scenarios {
 
 test "an exercise with every setting changed keeps its notebook and its answer" with scenarios {
   with_tool(() => {
-    fold = "--trend 125 --plunge 30 --wavelength 0.6 --amplitude 0.18 --roughness 8"
-    expect run_command("{fold} --stations 6 --seed {u64.max_value()}").stdout == """
-      FIELD NOTEBOOK
-      Bedding is in degrees, by the right-hand rule: it dips to the right of the strike.
-      Positions are in meters from the middle of the outcrop.
-
+    arguments = "--trend 125 --plunge 30 --wavelength 0.6 --amplitude 0.18 --roughness 8 --stations 6 --seed {u64.max_value()}"
+    columns = """
       Station     East    North       Up  Strike  Dip  Dips toward
             1   0.2403  -0.2556  -0.0469     104   53  194 S
             2   0.2799  -0.2072   0.0087     036   35  126 SE
@@ -1310,18 +1230,17 @@ test "an exercise with every setting changed keeps its notebook and its answer" 
             4   0.3103  -0.0312  -0.1712     328   69  058 NE
             5   0.0073  -0.1954  -0.0698     106   73  196 S
             6  -0.2947   0.5622   0.1181     016   34  106 E
-
       """
 
-    svg = saved_stereonet()
-    expect svg.contains(">Poles to bedding: 6<")
-    expect svg.contains(">Best-fit girdle: strike 219°, dip 57°<")
-    expect svg.contains(">True axis: trend 125°, plunge 30°<")
-    expect svg.contains(">Recovered axis: trend 129°, plunge 33°<")
-    expect svg.contains(">The two axes are 4.5° apart.<")
-    expect svg.contains(
-      ">Wavelength 0.6 m, amplitude 0.18 m, roughness 8°, seed {u64.max_value()}<"
-    )
+    expect_notebook(arguments, columns)
+    expect_on_key([
+      "Poles to bedding: 6",
+      "Best-fit girdle: strike 219°, dip 57°",
+      "True axis: trend 125°, plunge 30°",
+      "Recovered axis: trend 129°, plunge 33°",
+      "The two axes are 4.5° apart.",
+      "Wavelength 0.6 m, amplitude 0.18 m, roughness 8°, seed {u64.max_value()}",
+    ])
   })
 }
 
@@ -1337,8 +1256,7 @@ test "the shortest wavelength has its positions to six decimal places" with scen
             4  0.000112  0.000537  -0.000238     223   81  313 NW
       """
 
-    made = run_command(arguments)
-    expect made.exit_code == 0 and made.stdout.ends_with("\n\n{columns}\n")
+    expect_notebook(arguments, columns)
   })
 }
 
@@ -1353,8 +1271,7 @@ test "a vertical axis has vertical beds, and is recovered with trend 000" with s
             4    738   -152   1405     324   90  054 NE
       """
 
-    made = run_command(arguments)
-    expect made.exit_code == 0 and made.stdout.ends_with("\n\n{columns}\n")
+    expect_notebook(arguments, columns)
     expect_on_key(["Recovered axis: trend 000°, plunge 90°"])
   })
 }
@@ -1364,7 +1281,7 @@ fn digest_of(output: Str) -> Text { codec.hex(sha256.sha256(output))[..16] }
 
 fn expect_exercise(arguments: Str, digest: Str, answer: Str) {
   expect digest_of(run_command(arguments).stdout) == digest
-  expect saved_stereonet().contains(">Recovered axis: {answer}<")
+  expect_on_key(["Recovered axis: {answer}"])
 }
 
 test "longer exercises keep their notebooks and their answers" with scenarios {
