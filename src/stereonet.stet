@@ -1,8 +1,9 @@
 // Draws the stereonet, which is the exercise's answer key, as SVG. The origin is the net's center.
 import markup
 import extra/space
-import ./classification { classify }
+import ./classification { Classification, classify }
 import ./girdle { Gap, Girdle }
+import ./legend { Entry, Legend }
 import ./orientation { Line, Plane, WayUp, opposite }
 import ./projection { Point, great_circle, project, radius, small_circle }
 import ./surface { Fold, Lean }
@@ -12,11 +13,8 @@ import ./survey { Station }
 const units_per_pixel = 100.0
 const net_radius = F64(radius) / units_per_pixel
 
-// The width of the page inside its margins, and of a digit in a wide font whose size is 1.
-const text_room = 740.0
-const digit_width = 0.64
-
-const line_spacing = 24
+// The page starts this far above the net's center, and ends this far below its last line.
+const page_top = 420
 const bottom_margin = 18
 
 const pole_color = "#22303c"
@@ -27,22 +25,29 @@ const axial_color = "#009e73"
 // Each remark gets a line below the legend, and the page grows to hold it.
 pub fn draw(fold: Fold, seed: u64, stations: [Station], fitted: Girdle, remarks: [Text]) -> Text
     uses nothing {
-  legend_end = if fold.lean is none { 462 } else { 558 }  // This is its last line's baseline.
-  height = 420 + legend_end + line_spacing * remarks.size + bottom_margin
+  var legend = basic_legend(fold, seed, stations, fitted, remarks), axial_plane: Html = ""
+  if fold.lean is some(lean) {
+    answers = classify(fold)
+    axial_plane =
+      "<g id=\"axial-plane\">{axial_line(pixels(great_circle(answers.axial_plane)))}</g>\n"
+    add_lean(edit legend, lean, answers, stations)
+  }
+
+  (text, last_baseline) = legend.lay_out()
+  height = page_top + last_baseline + bottom_margin
   svg: Html = """
-    <svg xmlns="http://www.w3.org/2000/svg" width="760" height="{height}" viewBox="-380 -420 760 {height}" font-family="sans-serif" font-size="15" fill="{pole_color}">
+    <svg xmlns="http://www.w3.org/2000/svg" width="760" height="{height}" viewBox="-380 {-page_top} 760 {height}" font-family="sans-serif" font-size="15" fill="{pole_color}">
     <title>Poles to bedding</title>
-    <rect x="-380" y="-420" width="760" height="{height}" fill="white"/>
+    <rect x="-380" y="{-page_top}" width="760" height="{height}" fill="white"/>
     <text y="-382" text-anchor="middle" font-size="22" font-weight="bold">Poles to bedding</text>
     <text y="-358" text-anchor="middle">Equal area, lower hemisphere</text>
     {net()}
     <g id="poles">
     {stations.map(station => pole_marker(plot(station.bedding.pole()), station.way_up))}</g>
     <g id="girdle">{girdle_line(pixels(great_circle(fitted.plane)))}</g>
-    {axial_plane(fold)}<g id="true-axis">{ends(fold.axis).map(end => true_marker(end))}</g>
+    {axial_plane}<g id="true-axis">{ends(fold.axis).map(end => true_marker(end))}</g>
     <g id="recovered-axis">{ends(fitted.axis).map(end => recovered_marker(end))}</g>
-    {legend(fold, seed, stations, fitted)}
-    {remark_lines(legend_end, remarks)}</svg>
+    {text}</svg>
 
     """
 
@@ -125,11 +130,6 @@ fn girdle_line(path: [Pixel]) -> Html {
     """
 }
 
-fn axial_plane(fold: Fold) -> Html {
-  if fold.lean is none { return "" }
-  "<g id=\"axial-plane\">{axial_line(pixels(great_circle(classify(fold).axial_plane)))}</g>\n"
-}
-
 // This is wider than the primitive circle and goes over it, so that a level plane shows.
 fn axial_line(path: [Pixel]) -> Html {
   """
@@ -154,77 +154,40 @@ fn recovered_marker(at: Pixel) -> Html {
 const symbol_place = Pixel { x: 0.0, y: 0.0 }
 const symbol_path = [Pixel { x: -12.0, y: 0.0 }, Pixel { x: 12.0, y: 0.0 }]
 
-fn legend(fold: Fold, seed: u64, stations: [Station], fitted: Girdle) -> Html {
-  gap = fitted.gap_from(fold.axis)
-  rest: Html = match fold.lean {
-    some(lean) => leaning_legend(fold, lean, seed, stations, gap)
-    none => "{sentence(438, verdict(gap))}\n{settings_line(462, settings(fold, seed))}"
+// Returns what's written below the net for any fold.
+fn basic_legend(
+  fold: Fold,
+  seed: u64,
+  stations: [Station],
+  fitted: Girdle,
+  remarks: [Text],
+) -> Legend {
+  shape: Html = "Wavelength {fold.wavelength} m, amplitude {fold.amplitude} m"
+  Legend {
+    entries: [
+      Entry(:left, pole_marker(symbol_place, :normal), "Poles to bedding: {stations.size}"),
+      Entry(:left, girdle_line(symbol_path), "Best-fit girdle: {fitted.plane}"),
+      Entry(:right, true_marker(symbol_place), "True axis: {fold.axis}"),
+      Entry(:right, recovered_marker(symbol_place), "Recovered axis: {fitted.axis}"),
+    ],
+    answers: [verdict(fitted.gap_from(fold.axis))],
+    settings: ["{shape}, roughness {fold.roughness}°, seed {seed}"],
+    remarks: remarks.map(remark => "{remark}"),
   }
-
-  """
-    <g id="legend">
-    {legend_entry(-335, 370, pole_marker(symbol_place, :normal), "Poles to bedding: {stations.size}")}
-    {legend_entry(-335, 400, girdle_line(symbol_path), "Best-fit girdle: {fitted.plane}")}
-    {legend_entry(30, 370, true_marker(symbol_place), "True axis: {fold.axis}")}
-    {legend_entry(30, 400, recovered_marker(symbol_place), "Recovered axis: {fitted.axis}")}
-    {rest}
-    </g>
-    """
 }
 
-// Returns what comes below the first four entries, for a fold that was given a lean.
-fn leaning_legend(fold: Fold, lean: Lean, seed: u64, stations: [Station], gap: Gap) -> Html {
+fn add_lean(edit legend: Legend, lean: Lean, answers: Classification, stations: [Station]) {
   overturned = stations.count(station => station.way_up == :overturned)
-  answers = classify(fold)
-  """
-    {legend_entry(-335, 430, pole_marker(symbol_place, :overturned), "Overturned: {overturned}")}
-    {legend_entry(30, 430, axial_line(symbol_path), "Axial plane: {answers.axial_plane}")}
-    {sentence(468, verdict(gap))}
-    {sentence(492, "Interlimb angle: {answers.interlimb_angle}°")}
-    {sentence(516, "The fold is {answers}.")}
-    {settings_line(540, settings(fold, seed))}
-    {settings_line(558, "Axial dip {lean.dip}°, axial side {lean.side.name}")}
-    """
-}
+  legend.entries += [
+    Entry(:left, pole_marker(symbol_place, :overturned), "Overturned: {overturned}"),
+    Entry(:right, axial_line(symbol_path), "Axial plane: {answers.axial_plane}"),
+  ]
 
-fn sentence(y: Int, words: Html) -> Html { "<text y=\"{y}\" text-anchor=\"middle\">{words}</text>" }
+  legend.answers += ["Interlimb angle: {answers.interlimb_angle}°", "The fold is {answers}."]
+  legend.settings.push("Axial dip {lean.dip}°, axial side {lean.side.name}")
+}
 
 fn verdict(gap: Gap) -> Html {
   if not gap.is_too_wide() { return "The two axes are {gap} apart." }
   "The two axes are {gap} apart, so these readings don't give back the fold."
-}
-
-fn settings(fold: Fold, seed: u64) -> Text {
-  shape = "Wavelength {fold.wavelength} m, amplitude {fold.amplitude} m"
-  "{shape}, roughness {fold.roughness}°, seed {seed}"
-}
-
-fn settings_line(y: Int, words: Str) -> Html {
-  """
-    <text y="{y}" text-anchor="middle" font-size="{size_to_fit(words, 13.0)}" fill="#5b6770">{words}</text>
-    """
-}
-
-// Returns a line for each remark, below the baseline `above`.
-fn remark_lines(above: Size, remarks: [Text]) -> List<Html> {
-  var lines = List<Html>()
-  for index, words in remarks {
-    y = above + line_spacing * (index + 1)
-    lines.push(
-      "<text y=\"{y}\" text-anchor=\"middle\" font-size=\"{size_to_fit(words, 15.0)}\">{words}</text>\n"
-    )
-  }
-
-  lines
-}
-
-// Every digit is needed, so a long line gets a smaller font than usual to fit the page.
-fn size_to_fit(words: Str, usual: F64) -> F64 {
-  min(usual, (text_room / (F64(words.char_count()) * digit_width)).floor())
-}
-
-fn legend_entry(x: Int, y: Int, symbol: Html, label: Str) -> Html {
-  """
-    <g transform="translate({x} {y})">{symbol}<text x="22" y="5">{label}</text></g>
-    """
 }
