@@ -80,8 +80,8 @@ The answers:
   one has the trend under 180. A level one's girdle strikes a quarter turn clockwise from its trend.
 - The axial plane has strike 000 if it's level, and the trend if it's vertical. It's drawn as it's
   written, in whole degrees.
-- For the readings' interlimb angle, a top that faces straight along the true axis has no lean, and
-  is left out. One that's straight opposite the crest's leans 180° to the right. Tops that are over
+- For the readings' interlimb angle, a top that faces straight along the true axis has no tilt, and
+  is left out. One that's straight opposite the crest's tilts 180° to the right. Tops that are over
   180° apart, by way of the crest's, give a negative angle, and so no warning.
 
 The drawing:

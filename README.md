@@ -100,8 +100,8 @@ by the whole degrees shown:
 | True plunge | horizontal 0, gently plunging 10, moderately plunging 30, steeply plunging 60, vertical 80 |
 
 A few stations can miss a limb, so that a student can't get the key's interlimb angle. Seen along the
-true axis, the readings' angle is 180° less the turn between the two tops that lean furthest each way
-from the smooth crest's, even if both lean to one side. If it's over 20° more than the key's, you get:
+true axis, the readings' angle is 180° less the turn between the two tops that tilt furthest each way
+from the smooth crest's, even if both tilt to one side. If it's over 20° more than the key's, you get:
 
     outcrop: warning: the readings give an interlimb angle of 121°, not 43°. Try more stations
 

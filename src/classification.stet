@@ -18,7 +18,7 @@ pub Classification is Shown {
 pub fn classify(fold: Fold) -> Classification uses nothing {
   Classification {
     axial_plane: axial_plane(fold),
-    interlimb_angle: interlimb_angle(fold),
+    interlimb_angle: smooth_interlimb_angle(fold),
     plunge: fold.axis.plunge,
   }
 }
@@ -31,7 +31,7 @@ fn axial_plane(fold: Fold) -> Plane {
 
 // The smooth limbs are steepest at their inflection points, where they rise by tau amplitudes in a
 // wavelength.
-fn interlimb_angle(fold: Fold) -> Degrees {
+fn smooth_interlimb_angle(fold: Fold) -> Degrees {
   whole_degrees(2.0 * fold.wavelength.atan2(tau * fold.amplitude))
 }
 
@@ -39,20 +39,20 @@ fn interlimb_angle(fold: Fold) -> Degrees {
 const float_error = 1e-9
 
 // Returns the interlimb angle that a student gets from the readings, in whole degrees. Seen along
-// the true axis, it's 180° less the turn between the tops that lean furthest each way from the
+// the true axis, it's 180° less the turn between the tops that tilt furthest each way from the
 // smooth crest's. The turn is the one through the other tops, so it can be over 180°.
-pub fn interlimb_angle_of(stations: [Station], fold: Fold) -> Degrees uses nothing {
+pub fn readings_interlimb_angle(stations: [Station], fold: Fold) -> Degrees uses nothing {
   (rightward, upward) = (fold.across(), fold.crest())
-  leans = stations.filter_map(station => {
+  tilts = stations.filter_map(station => {
     top = station.bedding.top(try station.way_up)
     (right, up) = (top.dot(rightward), top.dot(upward))
     if right.abs() > float_error { return right.atan2(up) }
 
-    // A top that faces along the axis has no lean, and one that's opposite the crest's leans right.
+    // A top that faces along the axis has no tilt, and one that's opposite the crest's tilts right.
     if up.abs() > float_error { 0.0.atan2(up) } else { none }
   })
 
-  (some(leftmost), some(rightmost)) = (leans.min(), leans.max())
+  (some(leftmost), some(rightmost)) = (tilts.min(), tilts.max())
     else panic("readings that have a girdle don't all face along the axis")
   whole_degrees(pi - (rightmost - leftmost))
 }

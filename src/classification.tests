@@ -95,27 +95,27 @@ fn angle_from(beds: [(Azimuth, Inclination, WayUp)]) -> Int {
     Station { position: vec3(0.0, 0.0, 0.0), bedding: Plane { strike, dip }, way_up }
   })
 
-  interlimb_angle_of(
+  readings_interlimb_angle(
     stations,
     smooth_fold(Line { trend: 0, plunge: 0 }, Lean { dip: 90, side: :right }),
   )
 }
 
-test "the readings' angle goes by the tops that lean furthest, even if both lean to one side" {
+test "the readings' angle goes by the tops that tilt furthest, even if both tilt to one side" {
   expect angle_from([(0, 10, :normal), (180, 30, :normal), (0, 50, :normal)]) == 100
   expect angle_from([(0, 40, :normal), (0, 70, :normal), (0, 50, :normal)]) == 150
   expect angle_from([(180, 80, :overturned), (0, 20, :normal)]) == 100
 }
 
-test "limbs that lean past each other give a negative angle" {
+test "limbs that tilt past each other give a negative angle" {
   expect angle_from([(0, 60, :overturned), (180, 60, :overturned)]) == -60
 }
 
-test "a top that faces along the axis has no lean" {
+test "a top that faces along the axis has no tilt" {
   expect angle_from([(0, 40, :normal), (0, 70, :normal), (each(90, 270), 90, :normal)]) == 150
 }
 
-test "a top that's opposite the crest's leans right" {
+test "a top that's opposite the crest's tilts right" {
   (strike, dip) = each((0, 0), (90, 30), (270, 30))
   expect angle_from([(0, 40, :normal), (strike, dip, :overturned)]) == 40
 }

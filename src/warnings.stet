@@ -1,5 +1,5 @@
 // The ways in which an exercise can mislead, though it's still made.
-import ./classification { classify, interlimb_angle_of }
+import ./classification { classify, readings_interlimb_angle }
 import ./girdle { Gap }
 import ./orientation { Degrees }
 import ./surface { Fold }
@@ -22,7 +22,7 @@ pub fn find(fold: Fold, stations: [Station], gap: Gap) -> List<Warning> uses not
   claim if fold.lean is none { result.all(warning => warning is :poor_axis(_)) }
   claim if fold.lean is not none {
     result.any(warning => warning is :missed_limb(_, _))
-      == (interlimb_angle_of(stations, fold) - classify(fold).interlimb_angle > 20)
+      == (readings_interlimb_angle(stations, fold) - classify(fold).interlimb_angle > 20)
   }
 
   // A loop is named at its first station.
@@ -43,7 +43,7 @@ pub fn find(fold: Fold, stations: [Station], gap: Gap) -> List<Warning> uses not
   if gap.is_too_wide() { warnings.push(:poor_axis(gap)) }
   if fold.lean is none { return warnings }
 
-  (found, on_key) = (interlimb_angle_of(stations, fold), classify(fold).interlimb_angle)
+  (found, on_key) = (readings_interlimb_angle(stations, fold), classify(fold).interlimb_angle)
   if found - on_key > max_excess { warnings.push(:missed_limb(found, on_key)) }
   if stations.find_where(station => station.is_in_loop) is some(index) {
     warnings.push(:looped_layer(index + 1))
