@@ -1,7 +1,7 @@
 // Makes an exercise from a fold: the notebook, the stereonet and any warnings. It saves nothing.
 import ./girdle
 import ./notebook { Notation }
-import ./stereonet
+import ./stereonet { AnswerKey }
 import ./surface { Fold }
 import ./survey
 import ./warnings { Warning }
@@ -28,14 +28,15 @@ pub fn make(fold: Fold, count: Int, seed: u64, notation: Notation) -> Exercise u
   stations = survey.measure(fold, count, seed)
   best = girdle.fit(stations.map(station => station.bedding)) else fail NoGirdle {}
   fitted = best.toward(fold.axis.trend)
-  due = warnings.find(fold, stations, fitted.gap_from(fold.axis))
-  quote = notebook.quote_first(stations[0], fold.wavelength)
-  remarks = [quote] + due.filter_map(warning => warning.remark())
+  gap = fitted.gap_from(fold.axis)
+  due = warnings.find(fold, stations, gap)
+  first_row = notebook.quote_first(stations[0], fold.wavelength)
+  key = AnswerKey { fold, seed, stations, first_row, fitted, gap, warnings: due }
 
   // The notebook takes the most memory to make, so it's made first, with no drawing held meanwhile.
   Exercise {
     notebook: notebook.write(stations, fold.wavelength, notation),
-    stereonet: stereonet.draw(fold, seed, stations, fitted, remarks),
+    stereonet: stereonet.draw(key),
     warnings: due,
   }
 }

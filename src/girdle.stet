@@ -34,9 +34,6 @@ pub Gap is Shown {
   fn text(self) -> Text { "{@degrees.to_fixed(1)}°" }
 }
 
-// Returns true if the gap is shown as over 10.0°. A student's correct work would then look wrong.
-pub fn Gap.is_too_wide(self) -> Bool { @degrees >= 10.05 }
-
 pub fn Girdle.gap_from(self, true_axis: Line) -> Gap {
   Gap { degrees: @axis.degrees_from(true_axis) }
 }

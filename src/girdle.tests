@@ -168,9 +168,3 @@ test "a rough fold gives back nearly its axis" (axis: Line, seed: u64) {
   fold = Fold { axis, wavelength: 100.0, amplitude: 20.0, roughness: 5.0 }
   expect recovered_axis(fold, 200, seed).degrees_from(axis) < 3.0
 }
-
-test "a gap is too wide from the first float that's shown as over 10.0°" {
-  (last, first) = (Gap { degrees: 10.05.nextafter(0.0) }, Gap { degrees: 10.05 })
-  expect "{last}" == "10.0°" and not last.is_too_wide()
-  expect "{first}" == "10.1°" and first.is_too_wide()
-}

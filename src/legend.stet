@@ -4,6 +4,7 @@ import markup
 // These come in this order, down the page.
 pub data Legend {
   entries: List<Entry>,
+  verdict: Html,  // This says how well the readings give back the axis.
   answers: List<Html>,
   settings: List<Html>,
   remarks: List<Html>,
@@ -48,6 +49,7 @@ pub fn Legend.lay_out(self) -> (Html, Size) {
   }
 
   var pen = Pen { baseline: max(column_ends[0], column_ends[1]) + gap_below_entries }
+  group.push(pen.next_line(line_spacing, :answer, @verdict))
   for words in @answers { group.push(pen.next_line(line_spacing, :answer, words)) }
   for index, words in @settings {
     group.push(

@@ -8,6 +8,7 @@ import ./orientation { Line, Plane, WayUp, opposite }
 import ./projection { Point, great_circle, project, radius, small_circle }
 import ./surface { Fold, Lean }
 import ./survey { Station }
+import ./warnings { Warning }
 
 // The projection's units are hundredths of a pixel, so two decimals print a point exactly.
 const units_per_pixel = 100.0
@@ -22,17 +23,27 @@ const true_color = "#0072b2"
 const fitted_color = "#d55e00"
 const axial_color = "#009e73"
 
-// Each remark gets a line below the legend, and the page grows to hold it.
-pub fn draw(fold: Fold, seed: u64, stations: [Station], fitted: Girdle, remarks: [Text]) -> Text
-    uses nothing {
-  var legend = basic_legend(fold, seed, stations, fitted, remarks), axial_plane: Html = ""
-  if fold.lean is some(lean) {
-    answers = classify(fold)
+// All that the stereonet shows.
+pub data AnswerKey {
+  fold: Fold,
+  seed: u64,
+  stations: [Station],
+  first_row: Str,  // This quotes the notebook, so that a teacher can match the two.
+  fitted: Girdle,
+  gap: Gap,
+  warnings: [Warning],
+}
+
+pub fn draw(key: AnswerKey) -> Text uses nothing {
+  var legend = basic_legend(key), axial_plane: Html = ""
+  if key.fold.lean is some(lean) {
+    answers = classify(key.fold)
     axial_plane =
       "<g id=\"axial-plane\">{axial_line(pixels(great_circle(answers.axial_plane)))}</g>\n"
-    add_lean(edit legend, lean, answers, stations)
+    add_lean(edit legend, lean, answers, key.stations)
   }
 
+  for warning in key.warnings { add_warning(edit legend, warning) }
   (text, last_baseline) = legend.lay_out()
   height = page_top + last_baseline + bottom_margin
   svg: Html = """
@@ -43,10 +54,10 @@ pub fn draw(fold: Fold, seed: u64, stations: [Station], fitted: Girdle, remarks:
     <text y="-358" text-anchor="middle">Equal area, lower hemisphere</text>
     {net()}
     <g id="poles">
-    {stations.map(station => pole_marker(plot(station.bedding.pole()), station.way_up))}</g>
-    <g id="girdle">{girdle_line(pixels(great_circle(fitted.plane)))}</g>
-    {axial_plane}<g id="true-axis">{ends(fold.axis).map(end => true_marker(end))}</g>
-    <g id="recovered-axis">{ends(fitted.axis).map(end => recovered_marker(end))}</g>
+    {key.stations.map(station => pole_marker(plot(station.bedding.pole()), station.way_up))}</g>
+    <g id="girdle">{girdle_line(pixels(great_circle(key.fitted.plane)))}</g>
+    {axial_plane}<g id="true-axis">{ends(key.fold.axis).map(end => true_marker(end))}</g>
+    <g id="recovered-axis">{ends(key.fitted.axis).map(end => recovered_marker(end))}</g>
     {text}</svg>
 
     """
@@ -155,24 +166,20 @@ const symbol_place = Pixel { x: 0.0, y: 0.0 }
 const symbol_path = [Pixel { x: -12.0, y: 0.0 }, Pixel { x: 12.0, y: 0.0 }]
 
 // Returns what's written below the net for any fold.
-fn basic_legend(
-  fold: Fold,
-  seed: u64,
-  stations: [Station],
-  fitted: Girdle,
-  remarks: [Text],
-) -> Legend {
+fn basic_legend(key: AnswerKey) -> Legend {
+  (fold, fitted) = (key.fold, key.fitted)
   shape: Html = "Wavelength {fold.wavelength} m, amplitude {fold.amplitude} m"
   Legend {
     entries: [
-      Entry(:left, pole_marker(symbol_place, :normal), "Poles to bedding: {stations.size}"),
+      Entry(:left, pole_marker(symbol_place, :normal), "Poles to bedding: {key.stations.size}"),
       Entry(:left, girdle_line(symbol_path), "Best-fit girdle: {fitted.plane}"),
       Entry(:right, true_marker(symbol_place), "True axis: {fold.axis}"),
       Entry(:right, recovered_marker(symbol_place), "Recovered axis: {fitted.axis}"),
     ],
-    answers: [verdict(fitted.gap_from(fold.axis))],
-    settings: ["{shape}, roughness {fold.roughness}°, seed {seed}"],
-    remarks: remarks.map(remark => "{remark}"),
+    verdict: "The two axes are {key.gap} apart.",
+    answers: [],
+    settings: ["{shape}, roughness {fold.roughness}°, seed {key.seed}"],
+    remarks: ["{key.first_row}"],
   }
 }
 
@@ -187,7 +194,10 @@ fn add_lean(edit legend: Legend, lean: Lean, answers: Classification, stations: 
   legend.settings.push("Axial dip {lean.dip}°, axial side {lean.side.name}")
 }
 
-fn verdict(gap: Gap) -> Html {
-  if not gap.is_too_wide() { return "The two axes are {gap} apart." }
-  "The two axes are {gap} apart, so these readings don't give back the fold."
+// The axis's warning gives the gap too, so it takes the place of the sentence that only gives that.
+fn add_warning(edit legend: Legend, warning: Warning) {
+  match warning {
+    :poor_axis(_) => legend.verdict = warning.remark()
+    :missed_limb(_, _) | :looped_layer(_) => legend.remarks.push(warning.remark())
+  }
 }

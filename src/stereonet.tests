@@ -7,15 +7,20 @@ fn stations_with(planes: [Plane]) -> List<Station> {
   planes.map(bedding => Station { position: vec3(0.0, 0.0, 0.0), bedding })
 }
 
+// Draws these stations, with the girdle of these planes.
+fn drawing_of(fold: Fold, stations: [Station], planes: [Plane]) -> Text {
+  fitted = girdle.fit(planes) else panic("these planes have a girdle")
+  gap = fitted.gap_from(fold.axis)
+  due = warnings.find(Fold { ..fold, lean: none }, stations, gap)  // Only the axis is judged.
+  draw(AnswerKey { fold, seed: 7, stations, first_row: "Station 1", fitted, gap, warnings: due })
+}
+
+fn gentle_fold(axis: Line) -> Fold {
+  Fold { axis, wavelength: 100.0, amplitude: 2.5, roughness: 0.0 }
+}
+
 fn drawing(axis: Line, planes: [Plane]) -> Text {
-  fold = Fold { axis, wavelength: 100.0, amplitude: 2.5, roughness: 0.0 }
-  draw(
-    fold,
-    7,
-    stations_with(planes),
-    girdle.fit(planes) else panic("these planes have a girdle"),
-    [],
-  )
+  drawing_of(gentle_fold(axis), stations_with(planes), planes)
 }
 
 // Returns what's in the group with this id.
@@ -70,15 +75,7 @@ test "every possible pole is written within the circle, where the textbook formu
   }
 
   // All of the planes together favor no one girdle, so the drawing is given another.
-  axis = Line { trend: 0, plunge: 0 }
-  fold = Fold { axis, wavelength: 100.0, amplitude: 2.5, roughness: 0.0 }
-  svg = draw(
-    fold,
-    7,
-    stations_with(planes),
-    girdle.fit(readings) else panic("these planes have a girdle"),
-    [],
-  )
+  svg = drawing_of(gentle_fold(Line { trend: 0, plunge: 0 }), stations_with(planes), readings)
   markers = group(svg, "poles").trim().lines()
   expect markers.size == planes.size
   for index, plane in planes {
@@ -119,11 +116,10 @@ test "the legend gives the answer and the settings" {
 }
 
 fn leaning_drawing(lean: Lean, ways_up: [WayUp]) -> Text {
-  axis = Line { trend: 0, plunge: 0 }
-  fold = Fold { axis, wavelength: 100.0, amplitude: 2.5, roughness: 0.0, lean }
+  fold = Fold { ..gentle_fold(Line { trend: 0, plunge: 0 }), lean }
   stations =
     ways_up.map(way_up => Station { position: vec3(0.0, 0.0, 0.0), bedding: readings[0], way_up })
-  draw(fold, 7, stations, girdle.fit(readings) else panic("these planes have a girdle"), [])
+  drawing_of(fold, stations, readings)
 }
 
 test "just the overturned beds have hollow poles, which the legend counts" (

@@ -1,4 +1,6 @@
-// The ways in which an exercise can mislead, though it's still made.
+// The ways in which an exercise can mislead, though it's still made. Each one's limit and words
+// are here, for both the key and standard error.
+import markup
 import ./classification { classify, readings_interlimb_angle }
 import ./girdle { Gap }
 import ./orientation { Degrees }
@@ -10,13 +12,16 @@ pub type Warning =
   | missed_limb(found: Degrees, on_key: Degrees)  // These are interlimb angles.
   | looped_layer(station: Int)                    // Stations count from 1.
 
+// Returns true if the gap is shown as over 10.0°. A student's correct work would then look wrong.
+fn is_too_wide(gap: Gap) -> Bool { gap.degrees >= 10.05 }
+
 // How many degrees the readings' interlimb angle may exceed the key's by.
 const max_excess = 20
 
 // Returns the warnings that are due, in the order that they're given.
 pub fn find(fold: Fold, stations: [Station], gap: Gap) -> List<Warning> uses nothing {
-  claim result.count(warning => warning is :poor_axis(_)) == if gap.is_too_wide() { 1 } else { 0 }
-  claim if gap.is_too_wide() { identical(result[0], :poor_axis(gap)) }
+  claim result.count(warning => warning is :poor_axis(_)) == if is_too_wide(gap) { 1 } else { 0 }
+  claim if is_too_wide(gap) { identical(result[0], :poor_axis(gap)) }
 
   // Only a fold with an axial dip gets any other warning.
   claim if fold.lean is none { result.all(warning => warning is :poor_axis(_)) }
@@ -40,7 +45,7 @@ pub fn find(fold: Fold, stations: [Station], gap: Gap) -> List<Warning> uses not
   }
 
   var warnings = List<Warning>()
-  if gap.is_too_wide() { warnings.push(:poor_axis(gap)) }
+  if is_too_wide(gap) { warnings.push(:poor_axis(gap)) }
   if fold.lean is none { return warnings }
 
   (found, on_key) = (readings_interlimb_angle(stations, fold), classify(fold).interlimb_angle)
@@ -55,10 +60,12 @@ pub fn find(fold: Fold, stations: [Station], gap: Gap) -> List<Warning> uses not
 // Returns the line for standard error, with its advice.
 pub fn Warning.message(self) -> Text { "the {@problem()}. Try {@remedy()}" }
 
-// Returns the sentence that it adds to the key. A poor axis has none, since the legend's own
-// sentence about the two axes says so.
-pub fn Warning.remark(self) -> Text? {
-  if self is :poor_axis(_) { none } else { "The {@problem()}." }
+// Returns its sentence on the key.
+pub fn Warning.remark(self) -> Html {
+  match self {
+    :poor_axis(gap) => "The two axes are {gap} apart, so these readings don't give back the fold."
+    :missed_limb(_, _) | :looped_layer(_) => "The {@problem()}."
+  }
 }
 
 fn Warning.problem(self) -> Text {

@@ -5,6 +5,12 @@ import ./helpers { arguments_for, expect_notebook, expect_on_key, saved_stereone
 import ./orientation { Line }
 import ./surface { Lean, Surface }
 
+test "a gap is too wide from the first float that's shown as over 10.0°" {
+  (last, first) = (Gap { degrees: 10.05.nextafter(0.0) }, Gap { degrees: 10.05 })
+  expect "{last}" == "10.0°" and not is_too_wide(last)
+  expect "{first}" == "10.1°" and is_too_wide(first)
+}
+
 fn axis_warning(gap: Str) -> Text {
   "outcrop: warning: the recovered axis is {gap}° from the true one. Try more stations, less roughness or an amplitude nearer a quarter of the wavelength\n"
 }
