@@ -18,62 +18,76 @@ pub Notation is FromText {
   fn read(text: Str) -> Notation? { Notation.all.first_where(notation => "{notation}" == text) }
 }
 
-table bedding_note(notation: Notation) -> Str {
-  :strike        => "Bedding is in degrees, by the right-hand rule: it dips to the right of the strike."
-  :dip_direction => "Bedding is in degrees, as dip/dip direction."
+// Each notation has a note for the top of the page, and its own columns.
+fn Notation.bedding(self) -> (Text, List<Column>) {
+  match self {
+    :strike => (
+      "Bedding is in degrees, by the right-hand rule: it dips to the right of the strike.",
+      [:strike, :dip, :dips_toward],
+    )
+    :dip_direction => ("Bedding is in degrees, as dip/dip direction.", [:dip_and_direction])
+  }
 }
 
 const position_note = "Positions are in meters from the middle of the outcrop."
 
 const way_up_note = "Beds get younger the way they dip, unless they're overturned."
 
-const compass_points: List<Text> = ["N", "NE", "E", "SE", "S", "SW", "W", "NW"]
+table Column        | heading: Str  | alignment: unicode.Align {
+  number            | "Station"     | :right
+  east              | "East"        | :right
+  north             | "North"       | :right
+  up                | "Up"          | :right
+  strike            | "Strike"      | :right
+  dip               | "Dip"         | :right
+  dips_toward       | "Dips toward" | :left
+  dip_and_direction | "Bedding"     | :right
+  way_up            | "Way up"      | :left
+}
+
+// A station, with what else it takes to write its cells.
+data Row { index: Size, station: Station, places: Places }
+
+fn Row.cell(self, column: Column) -> Text {
+  (position, bedding) = (@station.position, @station.bedding)
+  match column {
+    :number => "{@index + 1}"
+    :east => distance(position.x, @places)
+    :north => distance(position.y, @places)
+    :up => distance(position.z, @places)
+    :strike => bedding.strike.zero_pad(3)
+    :dip => bedding.dip.zero_pad(2)
+    :dips_toward => dips_toward(bedding)
+    :dip_and_direction =>
+      "{bedding.dip.zero_pad(2)}/{bedding.written_direction(@station.way_up).zero_pad(3)}"
+    :way_up => @station.way_up?.name else ""
+  }
+}
 
 pub fn write(stations: [Station], wavelength: Meters, notation: Notation) -> Text uses nothing {
+  (bedding_note, bedding_columns) = notation.bedding()
+  var heading = "FIELD NOTEBOOK\n{bedding_note}\n{position_note}\n"
+  var columns: List<Column> = [:number, :east, :north, :up]
+  columns += bedding_columns
+  if stations.any(station => station.way_up is not none) {
+    heading += "{way_up_note}\n"
+    columns.push(:way_up)
+  }
+
   places = decimal_places(wavelength)
-  var rows: List<List<Text>> = match notation {
-    :strike => [["Station", "East", "North", "Up", "Strike", "Dip", "Dips toward"]]
-    :dip_direction => [["Station", "East", "North", "Up", "Bedding"]]
-  }
-
-  has_way_up = stations.any(station => station.way_up is not none)
-  if has_way_up { rows[0].push("Way up") }
+  var cells: List<List<Text>> = [columns.map(column => "{column.heading}")]
   for index, station in stations {
-    number = "{index + 1}"
-    east = distance(station.position.x, places)
-    north = distance(station.position.y, places)
-    up = distance(station.position.z, places)
-    bedding = station.bedding
-    dip = bedding.dip.zero_pad(2)
-    var row: List<Text> = match notation {
-      :strike => [number, east, north, up, bedding.strike.zero_pad(3), dip, dips_toward(bedding)]
-      :dip_direction => [
-        number,
-        east,
-        north,
-        up,
-        "{dip}/{bedding.written_direction(station.way_up).zero_pad(3)}",
-      ]
-    }
-
-    if station.way_up is some(way_up) { row.push(way_up.name) }
-    rows.push(row)
+    row = Row { index, station, places }
+    cells.push(columns.map(column => row.cell(column)))
   }
 
-  // The columns of numbers come first, and the rest are aligned left.
-  number_columns = if notation == :strike { 6 } else { 5 }
-  columns = unicode.format_table(rows, List.filled(number_columns, unicode.Align.right))
-  heading = "FIELD NOTEBOOK\n{bedding_note(notation)}\n{position_note}"
-  if has_way_up { "{heading}\n{way_up_note}\n\n{columns}" } else { "{heading}\n\n{columns}" }
+  "{heading}\n{unicode.format_table(cells, columns.map(column => column.alignment))}"
 }
 
 // Returns the first row in words, for the key. It has the strike, whatever the notation.
 pub fn quote_first(first: Station, wavelength: Meters) -> Text {
-  places = decimal_places(wavelength)
-  east = distance(first.position.x, places)
-  north = distance(first.position.y, places)
-  up = distance(first.position.z, places)
-  "Station 1: east {east}, north {north}, up {up}, {first.bedding}"
+  row = Row { index: 0, station: first, places: decimal_places(wavelength) }
+  "Station 1: east {row.cell(:east)}, north {row.cell(:north)}, up {row.cell(:up)}, {first.bedding}"
 }
 
 // The shortest wavelength, a millimeter, takes six decimal places.
@@ -101,5 +115,7 @@ fn dips_toward(bedding: Plane) -> Text {
   direction = dip_direction_of(bedding.strike)
   "{direction.zero_pad(3)} {compass_point(direction)}"
 }
+
+const compass_points: List<Text> = ["N", "NE", "E", "SE", "S", "SW", "W", "NW"]
 
 fn compass_point(azimuth: Azimuth) -> Str { compass_points[(azimuth + 22) / 45 % 8] }
