@@ -37,14 +37,10 @@ pub fn measure(fold: Fold, count: Int, seed: u64) -> List<Station> uses nothing 
 }
 
 fn Station.at(spot: Spot, fold: Fold) -> Station {
-  if fold.lean is none {
-    return Station {
-      position: spot.position,
-      bedding: Line.nearest(spot.normal).perpendicular_plane(),
-      is_in_loop: spot.is_in_loop,
-    }
+  (bedding, way_up): (Plane, WayUp?) = match fold.lean {
+    some(_) => bed_facing(spot.normal)
+    none => (Line.nearest(spot.normal).perpendicular_plane(), none)
   }
 
-  (bedding, way_up) = bed_facing(spot.normal)
   Station { position: spot.position, bedding, way_up, is_in_loop: spot.is_in_loop }
 }
