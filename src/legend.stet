@@ -17,9 +17,9 @@ pub fn Entry.new(column: Column, take symbol: Html, take label: Text) -> Entry {
   Entry { column, symbol, label }
 }
 
-pub table Column | x: Int {
-  left           | -335
-  right          | 30
+pub table Column | x: F64 {
+  left           | -335.0
+  right          | 30.0
 }
 
 // The size is the largest that a line may have. With no size or color, it has the page's.
@@ -29,19 +29,19 @@ table Style | size: F64? | color: Str? {
   remark    | 15.0       | none
 }
 
-const top = 340  // The first entries are one spacing below this.
-const entry_spacing = 30
-const gap_below_entries = 14
-const line_spacing = 24
-const settings_spacing = 18
+const top = 340.0  // The first entries are one spacing below this.
+const entry_spacing = 30.0
+const gap_below_entries = 14.0
+const line_spacing = 24.0
+const settings_spacing = 18.0
 
 // The width of the page inside its margins, and of a digit in a wide font whose size is 1.
 const text_room = 740.0
 const digit_width = 0.64
 
 // Returns the SVG, and the baseline of its last line.
-pub fn Legend.lay_out(self) -> (Html, Size) {
-  var column_ends: [Size; 2] = [top, top], group = List<Html>()
+pub fn Legend.lay_out(self) -> (Html, F64) {
+  var column_ends = [top, top], group = List<Html>()
   for entry in @entries {
     edit end = column_ends[Int(entry.column)]
     end += entry_spacing
@@ -52,16 +52,15 @@ pub fn Legend.lay_out(self) -> (Html, Size) {
   group.push(pen.next_line(line_spacing, :answer, @verdict))
   for words in @answers { group.push(pen.next_line(line_spacing, :answer, words)) }
   for index, words in @settings {
-    group.push(
-      pen.next_line(if index == 0 { line_spacing } else { settings_spacing }, :setting, words)
-    )
+    spacing = if index == 0 { line_spacing } else { settings_spacing }
+    group.push(pen.next_line(spacing, :setting, words))
   }
 
   remarks = @remarks.map(words => pen.next_line(line_spacing, :remark, words))
   ("<g id=\"legend\">\n{group}</g>\n{remarks}", pen.baseline)
 }
 
-fn Entry.at(self, y: Size) -> Html {
+fn Entry.at(self, y: F64) -> Html {
   """
     <g transform="translate({@column.x} {y})">{@symbol}<text x="22" y="5">{@label}</text></g>
 
@@ -69,9 +68,9 @@ fn Entry.at(self, y: Size) -> Html {
 }
 
 // Writes centered lines, one below another.
-type Pen { baseline: Size }
+type Pen { baseline: F64 }
 
-fn Pen.next_line(edit self, spacing: u8, style: Style, words: Html) -> Html {
+fn Pen.next_line(edit self, spacing: F64, style: Style, words: Html) -> Html {
   @baseline += spacing
   size = style.size.map(usual => size_to_fit(words.text(), usual))
   """

@@ -15,8 +15,8 @@ const units_per_pixel = 100.0
 const net_radius = F64(radius) / units_per_pixel
 
 // The page starts this far above the net's center, and ends this far below its last line.
-const page_top = 420
-const bottom_margin = 18
+const page_top = 420.0
+const bottom_margin = 18.0
 
 const pole_color = "#22303c"
 const true_color = "#0072b2"
