@@ -49,26 +49,68 @@ def direction(x, y, radius):
     return (x * scale, -y * scale, squared - 1)
 
 
-def check_axis(places, trend, plunge, radius):
+def survey(count, arguments):
+    """Returns the notebook's rows, and what was printed on standard error."""
+    command = [os.environ["PROGRAM"], "--stations", str(count), *arguments.split()]
+    result = subprocess.run(command, check=True, capture_output=True, encoding="utf-8")
+    return result.stdout.splitlines()[6 if "--axial-dip" in arguments else 5 :], result.stderr
+
+
+class Exercise:
+    """One run of the program: the notebook's rows, standard error, and what the key says."""
+
+    def __init__(self, count, arguments):
+        self.arguments, self.is_leaning = arguments, "--axial-dip" in arguments
+        self.rows, self.errors = survey(count, arguments)
+        self.svg = ElementTree.parse("stereonet.svg").getroot()
+        self.legend = " ".join(self.svg.itertext())
+        self.radius = float(self.part("primitive").get("r"))
+        self.true_axis = self.angles(r"True axis: trend (\d+)°, plunge (\d+)°")
+        self.recovered_axis = self.angles(r"Recovered axis: trend (\d+)°, plunge (\d+)°")
+        self.girdle = self.angles(r"girdle: strike (\d+)°, dip (\d+)°")
+
+    def part(self, name):
+        return self.svg.find(f".//*[@id='{name}']")
+
+    def angles(self, pattern):
+        return tuple(map(int, re.search(pattern, self.legend).groups()))
+
+
+def bedding_of(row):
+    """Returns the row's strike and dip."""
+    return tuple(map(int, row.split()[4:6]))
+
+
+def pole_of(strike, dip):
+    return line(strike - 90, 90 - dip)
+
+
+def top_of(row):
+    sign = 1 if row.endswith("overturned") else -1
+    return [sign * part for part in pole_of(*bedding_of(row))]
+
+
+def check_ends(places, axis, radius):
+    """The axis is marked where it plots, and at both ends if it's level."""
+    trend, plunge = axis
     trends = [trend, trend + 180] if plunge == 0 else [trend]
     assert len(places) == len(trends)
     for end in trends:
         assert min(dist(direction(*at, radius), line(end, plunge)) for at in places) < 2e-4
 
 
-def check_girdle(path, axis, is_level, radius):
-    """The trace is at right angles to the axis, and goes half way around it, or all the way."""
-    trace = [direction(*at, radius) for at in path]
-    assert all(abs(dot(each, axis)) < 2e-4 for each in trace)
+def check_great_circle(polyline, pole, is_level, radius):
+    """The trace is at right angles to the pole, and goes half way around it, or all the way."""
+    trace = [direction(*at, radius) for at in points(polyline)]
+    assert all(abs(dot(each, pole)) < 2e-4 for each in trace)
     assert dist(trace[-1], trace[0] if is_level else [-part for part in trace[0]]) < 4e-4
     length = sum(dist(a, b) for a, b in zip(trace, trace[1:]))
     assert abs(length - radians(360 if is_level else 180)) < 0.01
 
 
-def check_net():
+def check_net(exercise):
     """The net is in view, with a grid line and a tick at every ten degrees."""
-    svg = ElementTree.parse("stereonet.svg").getroot()
-    radius = float(svg.find(".//*[@id='primitive']").get("r"))
+    svg, radius = exercise.svg, exercise.radius
     left, top, width, height = map(float, svg.get("viewBox").split())
     assert min(-left, -top, left + width, top + height) > radius + 40
 
@@ -91,25 +133,24 @@ def check_net():
     assert sorted(meridians) == sorted(parallels) == list(range(10, 180, 10))
 
 
-def check_symbols(is_leaning=False):
+def check_symbols(exercise):
     """Each line of the legend has the symbol that's used for it on the net."""
 
     def look(symbol):
         place = ("cx", "cy", "points", "transform")
         return symbol.tag, {key: value for key, value in symbol.items() if key not in place}
 
-    svg = ElementTree.parse("stereonet.svg").getroot()
-    entries = svg.findall(".//*[@id='legend']/{*}g")
-    poles = svg.find(".//*[@id='poles']")
+    entries = exercise.part("legend").findall("{*}g")
+    poles = exercise.part("poles")
     used = {
         "Poles to bedding": look(next(each for each in poles if each.get("fill") != "none")),
-        "Best-fit girdle": look(svg.find(".//*[@id='girdle']")[0]),
-        "True axis": look(svg.find(".//*[@id='true-axis']")[0]),
-        "Recovered axis": look(svg.find(".//*[@id='recovered-axis']")[0]),
+        "Best-fit girdle": look(exercise.part("girdle")[0]),
+        "True axis": look(exercise.part("true-axis")[0]),
+        "Recovered axis": look(exercise.part("recovered-axis")[0]),
     }
-    if is_leaning:
+    if exercise.is_leaning:
         used["Overturned"] = look(next(each for each in poles if each.get("fill") == "none"))
-        used["Axial plane"] = look(svg.find(".//*[@id='axial-plane']")[0])
+        used["Axial plane"] = look(exercise.part("axial-plane")[0])
     assert {label.text.split(":")[0]: look(symbol) for symbol, label in entries} == used
 
 
@@ -148,34 +189,84 @@ def check_text(svg):
         assert a[2] <= b[0] or b[2] <= a[0] or a[3] <= b[1] or b[3] <= a[1], (first, second)
 
 
-def check_axis_warning(recovered, true, legend, errors):
-    """Returns the lines of standard error that follow any warning about the axis."""
-    gap = f"{degrees(acos(min(1, abs(dot(recovered, true))))):.1f}"
-    if float(gap) > 10.0:
-        assert f"are {gap}° apart, so these readings don't give back the fold." in legend
-        assert errors.startswith(f"outcrop: warning: the recovered axis is {gap}° from the true")
-        return errors.splitlines()[1:]
-    assert f"are {gap}° apart." in legend
-    return errors.splitlines()
+def check_poles(exercise):
+    """Each row is a possible reading, and its pole is where the textbook formula puts it."""
+    radius = exercise.radius
+    for row, marker in zip(exercise.rows, exercise.part("poles")):
+        strike, dip = bedding_of(row)
+        assert 0 <= strike <= 359 and 0 <= dip <= 90, row
+        assert row.split()[6] == ("level" if dip == 0 else f"{(strike + 90) % 360:03}"), row
+        x, y = float(marker.get("cx")), float(marker.get("cy"))
+        assert round(x * 100) ** 2 + round(y * 100) ** 2 <= (radius * 100) ** 2, row
+        distance = radius * sqrt(2) * sin(radians(dip) / 2)
+        bearing = radians(strike - 90)
+        assert hypot(x - distance * sin(bearing), y + distance * cos(bearing)) < 0.015, row
 
 
-def check_other_warnings(svg, errors, expected):
-    """Standard error has just these warnings, in order, and so does the key, without the advice."""
+def check_quote(exercise):
+    quote = "Station {}: east {}, north {}, up {}, strike {}°, dip {}°"
+    assert quote.format(*exercise.rows[0].split()) in exercise.svg.itertext()
+
+
+def check_fit(exercise):
+    """The recovered axis is the best for the notebook's readings, and the girdle goes around it."""
+    recovered, (strike, dip) = line(*exercise.recovered_axis), exercise.girdle
+    poles = [pole_of(*bedding_of(row)) for row in exercise.rows]
+    assert abs(dot(recovered, best_axis(poles))) >= cos(radians(0.71))
+    for in_girdle in line(strike, 0), line(strike + 90, dip):
+        assert abs(dot(recovered, in_girdle)) < 1e-12
+    check_great_circle(exercise.part("girdle")[0], recovered, dip == 0, exercise.radius)
+
+
+def check_level_axis(exercise):
+    """A level recovered axis has the trend that's nearer the true one."""
+    (trend, plunge), true_trend = exercise.recovered_axis, exercise.true_axis[0]
+    if plunge == 0:
+        ends = [trend % 180, trend % 180 + 180]  # On a tie, `min` takes the first.
+        nearer = min(ends, key=lambda end: abs((end - true_trend + 180) % 360 - 180))
+        assert (trend, exercise.girdle[0]) == (nearer, (nearer + 90) % 360)
+
+
+def check_axis_markers(exercise):
+    shifts = [marker.get("transform") for marker in exercise.part("recovered-axis")]
+    diamonds = [tuple(map(float, re.findall(r"[-\d.]+", shift))) for shift in shifts]
+    check_ends(diamonds, exercise.recovered_axis, exercise.radius)
+    rings = [(float(ring.get("cx")), float(ring.get("cy"))) for ring in exercise.part("true-axis")]
+    check_ends(rings, exercise.true_axis, exercise.radius)
+
+
+def gap_of(exercise):
+    """Returns the angle between the two axes, as it's shown, and whether that's too wide."""
+    cosine = dot(line(*exercise.recovered_axis), line(*exercise.true_axis))
+    gap = f"{degrees(acos(min(1, abs(cosine)))):.1f}"
+    return gap, float(gap) > 10.0
+
+
+def check_axis_warning(exercise):
+    gap, is_too_wide = gap_of(exercise)
+    if is_too_wide:
+        assert f"are {gap}° apart, so these readings don't give back the fold." in exercise.legend
+        warning = f"outcrop: warning: the recovered axis is {gap}° from the true"
+        assert exercise.errors.startswith(warning)
+    else:
+        assert f"are {gap}° apart." in exercise.legend
+
+
+def check_other_warnings(exercise, expected):
+    """After any warning of the axis, standard error has just these, in order. So does the key,
+    without the advice."""
+    _, is_too_wide = gap_of(exercise)
+    errors = exercise.errors.splitlines()[1 if is_too_wide else 0 :]
     assert errors == [f"outcrop: warning: the {what}. {advice}" for what, advice in expected]
-    on_key = [text for text in svg.itertext() if re.match("The (?!two axes|fold is)", text)]
+    texts = exercise.svg.itertext()
+    on_key = [text for text in texts if re.match("The (?!two axes|fold is)", text)]
     assert on_key == [f"The {what}." for what, _ in expected]
-
-
-def top_of(row):
-    strike, dip = map(int, row.split()[4:6])
-    sign = 1 if row.endswith("overturned") else -1
-    return [sign * part for part in line(strike - 90, 90 - dip)]
 
 
 def limb_warnings(rows, across, crest, on_key):
     seen = [(dot(top, across), dot(top, crest)) for top in map(top_of, rows)]
-    leans = [degrees(atan2(*top)) for top in seen if hypot(*top) > 1e-9]
-    found = round(180 - (max(leans) - min(leans)))
+    tilts = [degrees(atan2(*top)) for top in seen if hypot(*top) > 1e-9]
+    found = round(180 - (max(tilts) - min(tilts)))
     what = f"readings give an interlimb angle of {found}°, not {on_key}°"
     return [(what, "Try more stations")] if found > on_key + 20 else []
 
@@ -184,7 +275,7 @@ def loop_warnings(rows, smooth_rows, errors):
     """Each reading is rounded by up to 0.71°, so a turn that's near 90° may go either way."""
     cosines = [dot(top_of(rough), top_of(smooth)) for rough, smooth in zip(rows, smooth_rows)]
     doubt = sin(radians(1.42))
-    named = re.search(r"at station (\d+)", "".join(errors))
+    named = re.search(r"at station (\d+)", errors)
     station = int(named[1]) if named else len(rows) + 1
     assert all(cosine > -doubt for cosine in cosines[: station - 1])
     if not named:
@@ -194,23 +285,17 @@ def loop_warnings(rows, smooth_rows, errors):
     return [(what, "Try less roughness or a smaller amplitude")]
 
 
-def survey(count, arguments):
-    """Returns the notebook's rows, and what was printed on standard error."""
-    command = [os.environ["PROGRAM"], "--stations", str(count), *arguments.split()]
-    result = subprocess.run(command, check=True, capture_output=True, encoding="utf-8")
-    return result.stdout.splitlines()[6 if "--axial-dip" in arguments else 5 :], result.stderr
-
-
-def check_dip_directions(arguments, rows, errors):
+def check_dip_directions(exercise):
     """The exercise that has just been made is the same one in the other notation."""
+    arguments, rows = exercise.arguments, exercise.rows
     key = Path("stereonet.svg").read_bytes()
     os.remove("stereonet.svg")
     other_rows, other_errors = survey(len(rows), f"{arguments} --notation dip-direction")
-    assert Path("stereonet.svg").read_bytes() == key and other_errors == errors, arguments
+    assert Path("stereonet.svg").read_bytes() == key and other_errors == exercise.errors
     assert len(other_rows) == len(rows)
     for row, other in zip(rows, other_rows):
         cells, other_cells = row.split(), other.split()
-        way_up = cells[-1:] if "--axial-dip" in arguments else []
+        way_up = cells[-1:] if exercise.is_leaning else []
         assert other_cells[:4] == cells[:4] and other_cells[5:] == way_up, other
         dip, toward = map(int, re.fullmatch(r"(\d\d)/(\d\d\d)", other_cells[4]).groups())
         assert dip == int(cells[5]) and toward < 360, other
@@ -223,107 +308,89 @@ def check_dip_directions(arguments, rows, errors):
 
 
 def check(count, arguments):
-    rows, errors = survey(count, arguments)
-    svg = ElementTree.parse("stereonet.svg").getroot()
-    dots = svg.find(".//*[@id='poles']")
-    radius = float(svg.find(".//*[@id='primitive']").get("r"))
-    assert len(rows) == len(dots) == count
-    check_text(svg)
-
-    poles = []
-    for row, marker in zip(rows, dots):
-        strike, dip, toward = row.split()[4:7]
-        strike, dip = int(strike), int(dip)
-        assert 0 <= strike <= 359 and 0 <= dip <= 90, row
-        assert toward == ("level" if dip == 0 else f"{(strike + 90) % 360:03}"), row
-        x, y = float(marker.get("cx")), float(marker.get("cy"))
-        assert round(x * 100) ** 2 + round(y * 100) ** 2 <= (radius * 100) ** 2, row
-        distance = radius * sqrt(2) * sin(radians(dip) / 2)
-        bearing = radians(strike - 90)
-        assert hypot(x - distance * sin(bearing), y + distance * cos(bearing)) < 0.015, row
-        poles.append(line(strike - 90, 90 - dip))
-
-    quote = "Station {}: east {}, north {}, up {}, strike {}°, dip {}°".format(*rows[0].split())
-    assert quote in svg.itertext(), arguments
-
-    legend = " ".join(svg.itertext())
-    trend, plunge = re.search(r"Recovered axis: trend (\d+)°, plunge (\d+)°", legend).groups()
-    strike, dip = re.search(r"girdle: strike (\d+)°, dip (\d+)°", legend).groups()
-    recovered = line(int(trend), int(plunge))
-    assert abs(dot(recovered, best_axis(poles))) >= cos(radians(0.71)), arguments
-    if int(plunge) == 0:
-        true_trend = int(re.search(r"True axis: trend (\d+)°", legend)[1])
-        ends = [int(trend) % 180, int(trend) % 180 + 180]  # On a tie, `min` takes the first.
-        nearer = min(ends, key=lambda end: abs((end - true_trend + 180) % 360 - 180))
-        assert (int(trend), int(strike)) == (nearer, (nearer + 90) % 360), arguments
-    for in_girdle in line(int(strike), 0), line(int(strike) + 90, int(dip)):
-        assert abs(dot(recovered, in_girdle)) < 1e-12, arguments
-
-    check_girdle(points(svg.find(".//*[@id='girdle']")[0]), recovered, int(dip) == 0, radius)
-    shifts = [marker.get("transform") for marker in svg.find(".//*[@id='recovered-axis']")]
-    places = [tuple(map(float, re.findall(r"[-\d.]+", shift))) for shift in shifts]
-    check_axis(places, int(trend), int(plunge), radius)
-    trend, plunge = re.search(r"True axis: trend (\d+)°, plunge (\d+)°", legend).groups()
-    rings = svg.find(".//*[@id='true-axis']")
-    places = [(float(ring.get("cx")), float(ring.get("cy"))) for ring in rings]
-    check_axis(places, int(trend), int(plunge), radius)
-    other_errors = check_axis_warning(recovered, line(int(trend), int(plunge)), legend, errors)
-    if "--axial-dip" not in arguments:
-        check_other_warnings(svg, other_errors, [])
-    check_dip_directions(arguments, rows, errors)
-    return rows, svg, other_errors
+    """Makes an exercise, checks all that's true of any fold, and returns it."""
+    exercise = Exercise(count, arguments)
+    assert len(exercise.rows) == len(exercise.part("poles")) == count
+    check_text(exercise.svg)
+    check_poles(exercise)
+    check_quote(exercise)
+    check_fit(exercise)
+    check_level_axis(exercise)
+    check_axis_markers(exercise)
+    check_axis_warning(exercise)
+    if not exercise.is_leaning:
+        check_other_warnings(exercise, [])
+    check_dip_directions(exercise)
+    return exercise
 
 
-def check_leaning(count, trend, plunge, dip, side, amplitude, roughness, seed=1):
-    """Checks what an axial dip adds, on a fold whose wavelength is 100 m."""
-    fold = f"--trend {trend} --plunge {plunge} --amplitude {amplitude} --seed {seed}"
-    fold += f" --axial-dip {dip} --axial-side {side}"
-    smooth_rows, _ = survey(count + 50, f"{fold} --roughness 0")  # More are sure to have a girdle.
-    rows, svg, errors = check(count, f"{fold} --roughness {roughness}")
-    legend = " ".join(svg.itertext())
-    ways_up = [row.split()[-1] for row in rows]
-    is_hollow = [marker.get("fill") == "none" for marker in svg.find(".//*[@id='poles']")]
-    assert ways_up == ["overturned" if each else "normal" for each in is_hollow], fold
-    assert f"Overturned: {sum(is_hollow)} " in legend
-    assert f"Axial dip {dip}°, axial side {side} " in legend
-    interlimb_angle = round(180 - 2 * degrees(atan(tau * amplitude / 100)))
-    assert f"Interlimb angle: {interlimb_angle}°" in legend
-
-    # The direction across the fold is the axial plane's normal, so its height gives the dip.
+def fold_directions(trend, plunge, dip, side):
+    """Returns the axial plane's normal, whose height gives the dip, and the way the crest faces."""
     axis, level = line(trend, plunge), line(trend + 90, 0)
     sine = 0 if dip == 90 else cos(radians(dip)) / cos(radians(plunge))
     sine *= 1 if side == "right" else -1
     across = [p * sqrt(1 - sine**2) + q * sine for p, q in zip(level, cross(level, axis))]
-    crest = cross(across, axis)
-    due = limb_warnings(rows, across, crest, interlimb_angle)
-    check_other_warnings(svg, errors, due + loop_warnings(rows, smooth_rows, errors))
+    return across, cross(across, axis)
 
-    strike = int(re.search(rf"Axial plane: strike (\d{{3}})°, dip {dip:02}°", legend)[1])
-    pole = line(strike - 90, 90 - dip)
-    assert abs(dot(pole, across)) >= cos(radians(0.5)), fold
-    trace, primitive = svg.find(".//*[@id='axial-plane']")[0], svg.find(".//*[@id='primitive']")
-    check_girdle(points(trace), pole, dip == 0, float(primitive.get("r")))
+
+def check_ways_up(exercise):
+    """Just the overturned beds have hollow poles, which the legend counts."""
+    ways_up = [row.split()[-1] for row in exercise.rows]
+    is_hollow = [marker.get("fill") == "none" for marker in exercise.part("poles")]
+    assert ways_up == ["overturned" if each else "normal" for each in is_hollow]
+    assert f"Overturned: {sum(is_hollow)} " in exercise.legend
+
+
+def check_axial_plane(exercise, dip, across):
+    (strike,) = exercise.angles(rf"Axial plane: strike (\d{{3}})°, dip {dip:02}°")
+    pole = pole_of(strike, dip)
+    assert abs(dot(pole, across)) >= cos(radians(0.5))
+    trace, primitive = exercise.part("axial-plane")[0], exercise.part("primitive")
+    check_great_circle(trace, pole, dip == 0, exercise.radius)
 
     # The dashes show even on the primitive circle, since they're wider and drawn over it.
-    order = list(svg.iter())
+    order = list(exercise.svg.iter())
     assert trace.get("stroke-dasharray") and order.index(trace) > order.index(primitive)
     assert float(trace.get("stroke-width")) > float(primitive.get("stroke-width"))
 
-    for row in rows if roughness == 0 else []:
-        *position, _, bed_dip = map(float, row.split()[1:6])
+
+def check_smooth_tops(rows, amplitude, across, crest):
+    """Each bed's top tilts as the cosine wave does at its station."""
+    for row in rows:
+        *position, _, dip = map(float, row.split()[1:6])
         top = top_of(row)
-        assert bed_dip < 90 or row.endswith("normal"), row
+        assert dip < 90 or row.endswith("normal"), row
 
         # Positions are rounded by under 0.1 m, which leaves a small range for the layer's slope.
         phases = [tau * (dot(position, across) + error) / 100 for error in (-0.1, 0, 0.1)]
         tilts = [degrees(atan(tau * amplitude / 100 * sin(phase))) for phase in phases]
         tilt = degrees(atan2(dot(top, across), dot(top, crest)))
-        assert min(tilts) - 0.71 <= tilt <= max(tilts) + 0.71, (fold, row)
+        assert min(tilts) - 0.71 <= tilt <= max(tilts) + 0.71, row
 
 
-check(50, "")
-check_net()
-check_symbols()
+def check_leaning(count, trend, plunge, dip, side, amplitude, roughness, seed=1):
+    """Does as `check` does on a fold whose wavelength is 100 m, and checks what its lean adds."""
+    fold = f"--trend {trend} --plunge {plunge} --amplitude {amplitude} --seed {seed}"
+    fold += f" --axial-dip {dip} --axial-side {side}"
+    smooth_rows, _ = survey(count + 50, f"{fold} --roughness 0")  # More are sure to have a girdle.
+    exercise = check(count, f"{fold} --roughness {roughness}")
+    across, crest = fold_directions(trend, plunge, dip, side)
+    interlimb_angle = round(180 - 2 * degrees(atan(tau * amplitude / 100)))
+    assert f"Axial dip {dip}°, axial side {side} " in exercise.legend
+    assert f"Interlimb angle: {interlimb_angle}°" in exercise.legend
+    check_ways_up(exercise)
+    check_axial_plane(exercise, dip, across)
+    due = limb_warnings(exercise.rows, across, crest, interlimb_angle)
+    due += loop_warnings(exercise.rows, smooth_rows, exercise.errors)
+    check_other_warnings(exercise, due)
+    if roughness == 0:
+        check_smooth_tops(exercise.rows, amplitude, across, crest)
+    return exercise
+
+
+exercise = check(50, "")
+check_net(exercise)
+check_symbols(exercise)
 check(2, "--seed 3")
 check(6, "--roughness 20 --seed 399")
 check(6, "--roughness 20 --seed 141")
@@ -359,9 +426,9 @@ for _ in range(100):
     axis = f"--trend {draw.randint(0, 359)} --plunge {draw.randint(0, 90)}"
     check(50, f"{axis} {shape} --seed {draw.getrandbits(draw.randint(1, 64))}")
 
-check_leaning(300, 125, 30, 45, "left", 40, 5)
-check_net()
-check_symbols(is_leaning=True)
+exercise = check_leaning(300, 125, 30, 45, "left", 40, 5)
+check_net(exercise)
+check_symbols(exercise)
 check_leaning(300, 0, 45, 45, "left", 300, 0)  # This has the longest names.
 for side in "right", "left":
     check_leaning(300, 40, 0, 0, side, 3000, 0)
