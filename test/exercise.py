@@ -10,6 +10,9 @@ from math import acos, atan, atan2, cos, degrees, dist, hypot, radians, sin, sqr
 from pathlib import Path
 from xml.etree import ElementTree
 
+draw = random.Random(1)  # The groups of runs share this, so their order decides their folds.
+runs = []  # These are the options of each run so far, for a failure to name the last.
+
 
 def line(trend, plunge):
     trend, plunge = radians(trend), radians(plunge)
@@ -51,6 +54,7 @@ def direction(x, y, radius):
 
 def survey(count, arguments):
     """Returns the notebook's rows, and what was printed on standard error."""
+    runs.append(f"--stations {count} {arguments}")
     command = [os.environ["PROGRAM"], "--stations", str(count), *arguments.split()]
     result = subprocess.run(command, check=True, capture_output=True, encoding="utf-8")
     return result.stdout.splitlines()[6 if "--axial-dip" in arguments else 5 :], result.stderr
@@ -388,65 +392,112 @@ def check_leaning(count, trend, plunge, dip, side, amplitude, roughness, seed=1)
     return exercise
 
 
-exercise = check(50, "")
-check_net(exercise)
-check_symbols(exercise)
-check(2, "--seed 3")
-check(6, "--roughness 20 --seed 399")
-check(6, "--roughness 20 --seed 141")
-check(300, "--trend 0 --plunge 0 --amplitude 60 --roughness 10")
-check(300, "--trend 70 --plunge 0 --roughness 0")
-check(300, "--trend 359 --plunge 90 --roughness 0")
-check(300, "--trend 200 --plunge 65 --wavelength 0.4 --amplitude 0.05 --roughness 20")
-check(300, "--wavelength 0.001 --amplitude 10000 --seed 18446744073709551615")
-check(300, "--wavelength 0.1 --amplitude 1000000")
-check(200_000, "--trend 285 --plunge 12 --roughness 15")
+def default_fold():
+    exercise = check(50, "")
+    check_net(exercise)
+    check_symbols(exercise)
 
-# A script that works out its settings passes them with all of their digits.
-check(50, f"--wavelength {100 / 3} --amplitude {20 / 3} --roughness {22 / 3} --seed {2**64 - 1}")
 
-# These give station 1 the longest positions.
-for wavelength, amplitude in (0.001, 10000), (0.1, 1000000):
-    check(50, f"--wavelength {wavelength} --amplitude {amplitude} --roughness 89.99999999999999")
+def few_stations():
+    check(2, "--seed 3")
+    check(6, "--roughness 20 --seed 399")  # Its axes are 10.0° apart.
+    check(6, "--roughness 20 --seed 141")  # Its axes are 10.1° apart.
 
-# These are the longest that the settings can be, and then settings of every length.
-small, tiny = 0.0012345678901234567, 0.0000012345678901234567
-longest = f"--wavelength {small} --amplitude {small} --roughness {tiny} --seed {2**64 - 1}"
-check(50, longest)
-check(50, f"{longest} --plunge 45 --axial-dip 45 --axial-side right")
-draw = random.Random(1)
-for _ in range(100):
-    wavelength = 10 ** draw.uniform(-2, 5)
-    numbers = {
-        "wavelength": wavelength,
-        "amplitude": wavelength * draw.uniform(0.1, 1),
-        "roughness": 10 ** draw.uniform(-7, 1.5),
-    }
-    shape = " ".join(f"--{name} {value:.{draw.randint(1, 17)}g}" for name, value in numbers.items())
-    axis = f"--trend {draw.randint(0, 359)} --plunge {draw.randint(0, 90)}"
-    check(50, f"{axis} {shape} --seed {draw.getrandbits(draw.randint(1, 64))}")
 
-exercise = check_leaning(300, 125, 30, 45, "left", 40, 5)
-check_net(exercise)
-check_symbols(exercise)
-check_leaning(300, 0, 45, 45, "left", 300, 0)  # This has the longest names.
-for side in "right", "left":
-    check_leaning(300, 40, 0, 0, side, 3000, 0)
-    check_leaning(300, 40, 0, 90, side, 3000, 0)
-    check_leaning(300, 359, 90, 90, side, 20, 0)
-for _ in range(100):
-    plunge, dip = sorted([draw.randint(0, 90), draw.randint(0, 90)])
-    side, amplitude = draw.choice(["right", "left"]), 10 ** draw.uniform(0.5, 3)
-    check_leaning(100, draw.randint(0, 359), plunge, dip, side, amplitude, draw.choice([0, 15]))
+def extreme_folds():
+    check(300, "--trend 0 --plunge 0 --amplitude 60 --roughness 10")
+    check(300, "--trend 70 --plunge 0 --roughness 0")
+    check(300, "--trend 359 --plunge 90 --roughness 0")
+    check(300, "--trend 200 --plunge 65 --wavelength 0.4 --amplitude 0.05 --roughness 20")
+    check(300, "--wavelength 0.001 --amplitude 10000 --seed 18446744073709551615")
+    check(300, "--wavelength 0.1 --amplitude 1000000")
 
-# These have level recovered axes, all around the compass.
-for trend in range(0, 360, 5):
-    check(20, f"--trend {trend} --plunge 0 --roughness 1 --seed {trend}")
 
-# A few stations often miss a limb. They may all be on one side of the crest, or over 180° apart.
-for seed in range(300):
-    plunge, dip = sorted([draw.choice([0, draw.randint(0, 90), 90]) for _ in range(2)])
-    side, amplitude = draw.choice(["right", "left"]), 10 ** draw.uniform(1, 2.7)
-    trend, roughness = draw.randint(0, 359), draw.choice([5, 15, 40])
-    check_leaning(draw.randint(2, 6), trend, plunge, dip, side, amplitude, roughness, seed)
-    check(3, f"--amplitude {amplitude} --roughness {roughness} --seed {seed}")
+def many_stations():
+    check(200_000, "--trend 285 --plunge 12 --roughness 15")
+
+
+def longest_lines():
+    # A script that works out its settings passes them with all of their digits.
+    thirds = f"--wavelength {100 / 3} --amplitude {20 / 3} --roughness {22 / 3}"
+    check(50, f"{thirds} --seed {2**64 - 1}")
+
+    # These give station 1 the longest positions.
+    for shape in "--wavelength 0.001 --amplitude 10000", "--wavelength 0.1 --amplitude 1000000":
+        check(50, f"{shape} --roughness 89.99999999999999")
+
+    # These are the longest that the settings can be.
+    small, tiny = 0.0012345678901234567, 0.0000012345678901234567
+    longest = f"--wavelength {small} --amplitude {small} --roughness {tiny} --seed {2**64 - 1}"
+    check(50, longest)
+    check(50, f"{longest} --plunge 45 --axial-dip 45 --axial-side right")
+
+
+def settings_of_every_length():
+    for _ in range(100):
+        wavelength = 10 ** draw.uniform(-2, 5)
+        numbers = {
+            "wavelength": wavelength,
+            "amplitude": wavelength * draw.uniform(0.1, 1),
+            "roughness": 10 ** draw.uniform(-7, 1.5),
+        }
+        shape = [f"--{name} {value:.{draw.randint(1, 17)}g}" for name, value in numbers.items()]
+        axis = f"--trend {draw.randint(0, 359)} --plunge {draw.randint(0, 90)}"
+        check(50, f"{axis} {' '.join(shape)} --seed {draw.getrandbits(draw.randint(1, 64))}")
+
+
+def inclined_fold():
+    exercise = check_leaning(300, 125, 30, 45, "left", 40, 5)
+    check_net(exercise)
+    check_symbols(exercise)
+
+
+def extreme_leaning_folds():
+    check_leaning(300, 0, 45, 45, "left", 300, 0)  # This has the longest names.
+    for side in "right", "left":
+        check_leaning(300, 40, 0, 0, side, 3000, 0)
+        check_leaning(300, 40, 0, 90, side, 3000, 0)
+        check_leaning(300, 359, 90, 90, side, 20, 0)
+
+
+def random_leaning_folds():
+    for _ in range(100):
+        plunge, dip = sorted([draw.randint(0, 90), draw.randint(0, 90)])
+        side, amplitude = draw.choice(["right", "left"]), 10 ** draw.uniform(0.5, 3)
+        check_leaning(100, draw.randint(0, 359), plunge, dip, side, amplitude, draw.choice([0, 15]))
+
+
+def level_axes_around_the_compass():
+    for trend in range(0, 360, 5):
+        check(20, f"--trend {trend} --plunge 0 --roughness 1 --seed {trend}")
+
+
+def stations_that_miss_a_limb():
+    """A few stations often do. They may all be on one side of the crest, or over 180° apart."""
+    for seed in range(300):
+        plunge, dip = sorted([draw.choice([0, draw.randint(0, 90), 90]) for _ in range(2)])
+        side, amplitude = draw.choice(["right", "left"]), 10 ** draw.uniform(1, 2.7)
+        trend, roughness = draw.randint(0, 359), draw.choice([5, 15, 40])
+        check_leaning(draw.randint(2, 6), trend, plunge, dip, side, amplitude, roughness, seed)
+        check(3, f"--amplitude {amplitude} --roughness {roughness} --seed {seed}")
+
+
+GROUPS = [
+    default_fold,
+    few_stations,
+    extreme_folds,
+    many_stations,
+    longest_lines,
+    settings_of_every_length,
+    inclined_fold,
+    extreme_leaning_folds,
+    random_leaning_folds,
+    level_axes_around_the_compass,
+    stations_that_miss_a_limb,
+]
+
+for group in GROUPS:
+    try:
+        group()
+    except Exception as failure:
+        raise AssertionError(f"{group.__name__} failed, after a run with {runs[-1:]}") from failure
