@@ -66,8 +66,6 @@ The fold:
   and 430000 are allowed.
 
 The notebook:
-- It leaves out the fold's settings, both axes and any warning, so that it can be handed to students
-  as it is.
 - Asking for more stations keeps the earlier ones.
 - Positions are given to a thousandth of a wavelength or better.
 - A level bed has strike 000 and dip 00, and with `--axial-dip` it can be `overturned`.

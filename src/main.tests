@@ -19,12 +19,36 @@ test "the same settings give the same notebook, and each setting changes it" wit
 
 const readme: Str = embed "../README.md"
 
-test "the notebook in the README is the one that's printed" with scenarios {
+test "the notebooks in the README are the ones that are printed" with scenarios {
+  arguments = each("--stations 5", "--stations 5 --notation dip-direction")
   with_tool(() => {
-    lines = run_command("--stations 3").stdout.lines()
+    lines = run_command(arguments).stdout.lines()
     indented = lines.map(line => if line.is_empty() { "" } else { "    {line}" }).join("\n")
-    expect readme.contains("    tmp/main --stations 3\n\n{indented}\n\n")
+    expect readme.contains("    tmp/main {arguments}\n\nIt prints this notebook:\n\n{indented}\n\n")
   })
+}
+
+test "every command in the README makes an exercise, with no warning" with scenarios {
+  joined = readme.replace("\\\n      ", "")
+  commands = joined.lines().filter_map(line => line.strip_prefix("    tmp/main "))
+  expect commands.size == 4
+  with_tool(() => {
+    for arguments in commands {
+      made = run_command(arguments)
+      expect made.exit_code == 0 and made.stderr == ""
+    }
+  })
+}
+
+test "the default fold keeps its first three stations" with scenarios {
+  columns = """
+    Station   East  North     Up  Strike  Dip  Dips toward
+          1   29.8  -27.5  -17.1     019   48  109 E
+          2    0.6  -21.9   18.4     027   52  117 SE
+          3  -16.6  -80.7    9.2     024   39  114 SE
+    """
+
+  with_tool(() => expect_notebook("--stations 3", columns))
 }
 
 test "an exercise with every setting changed keeps its notebook and its answer" with scenarios {
